@@ -1,0 +1,56 @@
+// What a percentile is, and what a range around one says about a limit.
+
+// A percentile from 0 to 100, such as 99 or 99.9. It's exact, since as a float 99.9% of 1,000
+// readings would round up to all of them.
+pub type Percentile = Decimal(4) where 0 <= it <= 100
+
+// How many of a Percentile's units make 100%.
+const whole = 1_000_000
+
+// The values from `low` to `high`, including both.
+pub data Range { low: Int, high: Int } where low <= high
+
+Range is Shown {
+  fn text(self) -> Text {
+    if @low == @high { "{@low}" } else { "{@low} to {@high}" }
+  }
+}
+
+pub type Verdict = certainly_over | possibly_over | not_over
+
+// Says whether a value in this range is over `limit`. One that equals the limit isn't over it.
+pub fn Range.verdict(self, limit: Int) -> Verdict {
+  claim (result == :certainly_over) == every value in @low..=@high { value > limit }
+  claim (result == :not_over) == every value in @low..=@high { value <= limit }
+
+  if @low > limit { :certainly_over } else if @high > limit { :possibly_over } else { :not_over }
+}
+
+// Where a percentile is among `count` sorted readings, counting from 1.
+pub fn rank_of(percentile: Percentile, count: Int) -> Int {
+  require count >= 1
+  claim 1 <= result <= count
+  claim is_rank(percentile, count, result)
+
+  rank = count.mul_div(percentile.units, whole, :ceiling) else never
+  max(rank, 1)
+}
+
+// Whether `rank` readings are the fewest, and at least one, that make up this share of `count`.
+pub spec fn is_rank(percentile: Percentile, count: Int, rank: Int) -> Bool {
+  is_enough(percentile, count, rank) and not is_enough(percentile, count, rank - 1)
+}
+
+// Whether `part` readings are at least one, and at least this share of `count`.
+pub spec fn is_enough(percentile: Percentile, count: Int, part: Int) -> Bool {
+  part >= 1 and part * 1_000_000 >= percentile.units * count
+}
+
+// Whether `value` is the true percentile of `values`: enough of them are at or below it, and not
+// enough are below it.
+pub spec fn is_percentile(values: [Int], percentile: Percentile, value: Int) -> Bool {
+  is_enough(percentile, values.size, count_up_to(values, value))
+    and not is_enough(percentile, values.size, count_up_to(values, value - 1))
+}
+
+pub spec fn count_up_to(values: [Int], limit: Int) -> Int { values.count(value => value <= limit) }
