@@ -2,8 +2,10 @@
 
 pub module
 
+import ./buckets
 import ./percentiles
 
+pub type Buckets = buckets.Buckets
 pub type Percentile = percentiles.Percentile
 pub type Range = percentiles.Range
 pub type Verdict = percentiles.Verdict

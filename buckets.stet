@@ -1,0 +1,52 @@
+// How values are divided into buckets. Every histogram of a tracker has the same ones.
+
+// Each edge is the largest value of a bucket, and one more bucket has everything above the last
+// edge, so every Int has a bucket. Copies share their edges.
+pub type Buckets { pub readonly edges: Frozen<List<Int>> }
+  claim every j in 0..@edges.size {
+    every i in 0..j { @edges[i] < @edges[j] }
+  }
+
+// Makes buckets with these edges, which may be in any order and may repeat.
+pub fn Buckets.of(edges: [Int]) -> Buckets {
+  var rising = edges.sorted()
+  rising.dedup()
+  Buckets { edges: Frozen.of(rising) }
+}
+
+// Makes buckets for values from `from` to `to`, in each of which the largest value is at most
+// `percent` above the smallest. Values outside that span are counted too, but less exactly.
+pub fn Buckets.growing(from: Int, to: Int, percent: Int = 10) -> Buckets {
+  require 0 <= from <= to, percent >= 0
+
+  var edges: List<Int> = [from - 1], edge = from - 1
+  while edge < to {
+    decreases i128(to) - edge
+
+    smallest = i128(edge) + 1
+    edge = Int(min(smallest + smallest * percent / 100, to))
+    edges.push(edge)
+  }
+
+  Buckets.of(edges)
+}
+
+// Returns these buckets with one more edge. Give it a limit that you'll ask about, so that no
+// bucket has values on both sides of that limit.
+pub fn Buckets.with_edge(self, edge: Int) -> Buckets { Buckets.of(@edges.value + [edge]) }
+
+pub fn Buckets.count(self) -> Int { @edges.size + 1 }
+
+// Returns the position of the bucket that has `value`.
+pub fn Buckets.find(self, value: Int) -> Size {
+  claim result <= @edges.size
+  claim every bucket in 0..=@edges.size { @holds(bucket, value) == (bucket == result) }
+
+  @edges.partition_point(edge => edge < value)
+}
+
+pub spec fn Buckets.holds(self, bucket: Int, value: Int) -> Bool {
+  0 <= bucket <= @edges.size
+    and (bucket == 0 or @edges[bucket - 1] < value)
+    and (bucket == @edges.size or value <= @edges[bucket])
+}
