@@ -1,5 +1,7 @@
 // How values are divided into buckets. Every histogram of a tracker has the same ones.
 
+import ./percentiles { count_up_to }
+
 // Each edge is the largest value of a bucket, and one more bucket has everything above the last
 // edge, so every Int has a bucket. Copies share their edges.
 pub type Buckets { pub readonly edges: Frozen<List<Int>> }
@@ -49,4 +51,21 @@ pub spec fn Buckets.holds(self, bucket: Int, value: Int) -> Bool {
   0 <= bucket <= @edges.size
     and (bucket == 0 or @edges[bucket - 1] < value)
     and (bucket == @edges.size or value <= @edges[bucket])
+}
+
+pub spec fn Buckets.count_in(self, bucket: Int, values: [Int]) -> Int {
+  values.count(value => @holds(bucket, value))
+}
+
+// How many of `values` are in the buckets before this one.
+pub spec fn Buckets.count_before(self, bucket: Int, values: [Int]) -> Int {
+  if bucket <= 0 { return 0 }
+  if bucket > @edges.size { return values.size }
+  count_up_to(values, @edges[bucket - 1])
+}
+
+pub proof fn counts_add_up(buckets: Buckets, bucket: Int, values: [Int]) {
+  require 0 <= bucket <= buckets.edges.size
+  claim buckets.count_before(bucket + 1, values)
+    == buckets.count_before(bucket, values) + buckets.count_in(bucket, values)
 }

@@ -3,9 +3,11 @@
 pub module
 
 import ./buckets
+import ./histograms
 import ./percentiles
 
 pub type Buckets = buckets.Buckets
+pub type Histogram = histograms.Histogram
 pub type Percentile = percentiles.Percentile
 pub type Range = percentiles.Range
 pub type Verdict = percentiles.Verdict
