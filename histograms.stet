@@ -1,7 +1,7 @@
 // A histogram of a fixed size, which can say between which values any rank lies.
 
 import ./buckets { Buckets, counts_add_up }
-import ./percentiles { Percentile, Range, count_up_to, is_percentile, rank_of }
+import ./percentiles { Percentile, Range, brackets, count_up_to, rank_of }
 
 // `counts` has a number for each bucket. `values` is every value that was counted, which only the
 // proofs can see, so it takes no memory.
@@ -66,11 +66,7 @@ pub fn Histogram.extremes(self) -> Range? {
 // Returns a range that has this percentile of the values, or none if there are no values.
 pub fn Histogram.percentile(self, percentile: Percentile) -> Range? {
   claim (result is none) == (@count == 0)
-  claim every truth: Int {
-    if is_percentile(@values, percentile, truth) {
-      result is some(range) and range.low <= truth <= range.high
-    }
-  }
+  claim if result is some(range) { brackets(@values, percentile, range) }
 
   if @count == 0 { none } else { @at_rank(rank_of(percentile, @count)) }
 }

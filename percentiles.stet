@@ -49,8 +49,24 @@ pub spec fn is_enough(percentile: Percentile, count: Int, part: Int) -> Bool {
 // Whether `value` is the true percentile of `values`: enough of them are at or below it, and not
 // enough are below it.
 pub spec fn is_percentile(values: [Int], percentile: Percentile, value: Int) -> Bool {
-  is_enough(percentile, values.size, count_up_to(values, value))
-    and not is_enough(percentile, values.size, count_up_to(values, value - 1))
+  reaches(values, percentile, value) and not reaches(values, percentile, value - 1)
+}
+
+// Whether enough of `values` are at or below `limit` to make up this percentile.
+pub spec fn reaches(values: [Int], percentile: Percentile, limit: Int) -> Bool {
+  is_enough(percentile, values.size, count_up_to(values, limit))
 }
 
 pub spec fn count_up_to(values: [Int], limit: Int) -> Int { values.count(value => value <= limit) }
+
+// Whether the percentile is reached at the range's top, and not before its bottom.
+pub spec fn brackets(values: [Int], percentile: Percentile, range: Range) -> Bool {
+  reaches(values, percentile, range.high) and not reaches(values, percentile, range.low - 1)
+}
+
+pub proof fn bracket_has_percentile(values: [Int], percentile: Percentile, range: Range) {
+  require brackets(values, percentile, range)
+  claim every truth: Int {
+    if is_percentile(values, percentile, truth) { range.low <= truth <= range.high }
+  }
+}

@@ -1,0 +1,100 @@
+// What's known about one key: a histogram of its readings since it was promoted, and limits on the
+// readings that came before.
+
+import ./buckets { Buckets }
+import ./histograms { Histogram }
+import ./percentiles { Percentile, Range, brackets, count_up_to, is_rank, rank_of, reaches }
+
+// The key may have had anything from 0 to `max_missed` readings before its histogram began. They
+// were all within `missed_within`, which is none only if there were none. `missed` is those
+// readings, which only the proofs can see.
+pub type Summary {
+  pub readonly histogram: Histogram,
+  pub readonly max_missed: Int,
+  pub readonly missed_within: Range?,
+  pub readonly missed: ProofOnly<List<Int>>,
+}
+  claim @missed.size <= @max_missed and all_within(@missed, @missed_within)
+
+internal fn Summary.new(
+  buckets: Buckets,
+  max_missed: Int,
+  missed_within: Range?,
+  missed: ProofOnly<List<Int>>,
+) -> Summary {
+  proved require missed.size <= max_missed and all_within(missed, missed_within)
+
+  Summary { histogram: Histogram.new(buckets), max_missed, missed_within, missed }
+}
+
+internal fn Summary.add(edit self, value: Int) { @histogram.add(value) }
+
+// The most readings that the key may have had in all.
+pub fn Summary.max_readings(self) -> Int { @histogram.count + @max_missed }
+
+// Returns a range that has this percentile of all the key's readings, including the missed ones.
+// It's none if the key certainly has no readings.
+pub fn Summary.percentile(self, percentile: Percentile) -> Range? {
+  claim if @readings().size > 0 {
+    result is some(range) and brackets(@readings(), percentile, range)
+  }
+
+  claim if @max_missed == 0 { result == @histogram.percentile(percentile) }
+
+  own = @histogram.percentile(percentile)
+  if @max_missed == 0 { return own }
+  within = @missed_within else return own
+  counted = own else return within
+
+  // A percentile of two groups of readings lies between that percentile of each.
+  var low = min(counted.low, within.low), high = max(counted.high, within.high)
+
+  // It's lowest if every missed reading came and was small, and highest if each was large.
+  rank = rank_of(percentile, @max_readings())
+  if rank > @max_missed { low = max(low, @histogram.at_rank(rank - @max_missed).low) }
+  if rank <= @histogram.count { high = min(high, @histogram.at_rank(rank).high) }
+  proof not_reached_below(self, percentile, rank, low - 1)
+  proof reached_above(self, percentile, rank, high)
+  Range { low, high }
+}
+
+// All of the key's readings, in the order that they came.
+pub spec fn Summary.readings(self) -> [Int] { @missed + @histogram.values }
+
+pub spec fn all_within(values: [Int], bounds: Range?) -> Bool {
+  every value in values { bounds is some(range) and range.low <= value <= range.high }
+}
+
+// Missed readings can't pull the percentile down to `limit` if they were all above it and so is the
+// percentile of the counted ones, or if too few were missed.
+proof fn not_reached_below(summary: Summary, percentile: Percentile, rank: Int, limit: Int) {
+  spec counted = summary.histogram.values
+
+  require is_rank(percentile, counted.size + summary.max_missed, rank)
+  require (not reaches(counted, percentile, limit)
+      and counted.size > 0
+      and every value in summary.missed { value > limit })
+    or count_up_to(counted, limit) < rank - summary.max_missed
+
+  claim not reaches(summary.readings(), percentile, limit)
+
+  prove count_up_to(summary.readings(), limit)
+    == count_up_to(summary.missed, limit) + count_up_to(counted, limit)
+  scaling_keeps_order(percentile.units, 1_000_000, summary.max_missed - summary.missed.size)
+}
+
+// Missed readings can't push the percentile past `limit` if none was above it and nor is the
+// percentile of the counted ones, or if too few were missed.
+proof fn reached_above(summary: Summary, percentile: Percentile, rank: Int, limit: Int) {
+  spec counted = summary.histogram.values
+
+  require is_rank(percentile, counted.size + summary.max_missed, rank)
+  require (reaches(counted, percentile, limit) and every value in summary.missed { value <= limit })
+    or count_up_to(counted, limit) >= rank
+
+  claim reaches(summary.readings(), percentile, limit)
+
+  prove count_up_to(summary.readings(), limit)
+    == count_up_to(summary.missed, limit) + count_up_to(counted, limit)
+  scaling_keeps_order(percentile.units, 1_000_000, summary.missed.size)
+}

@@ -1,0 +1,47 @@
+import ./plain { true_percentile }
+
+// Each value from 0 to 100 has its own bucket, so only missed readings widen a range.
+fn summary_of(values: [Int], max_missed: Int, within: Range?) -> Summary {
+  var summary = Summary.new(Buckets.growing(0, 100, percent: 0), max_missed, within, proof_only([]))
+  for value in values { summary.add(value) }
+  summary
+}
+
+test "missed readings widen the range by as many ranks as they could shift it" {
+  values = List.filled_by(100, at => at + 1)
+  within = Range { low: 0, high: 900 }
+  expect summary_of(values, 0, within).percentile(50) == Range { low: 50, high: 50 }
+  expect summary_of(values, 10, within).percentile(50) == Range { low: 45, high: 55 }
+  expect summary_of(values, 10, within).percentile(99) == Range { low: 99, high: 900 }
+  expect summary_of(values, 10, within).percentile(1) == Range { low: 0, high: 2 }
+}
+
+test "with nothing counted, the range is that of the missed readings" {
+  within = Range { low: 3, high: 9 }
+  expect summary_of([], 2, within).percentile(50) == within
+  expect summary_of([], 0, within).percentile(50) is none
+}
+
+type Value = Int where 0 <= it <= 100
+type PerMille = Int where 0 <= it <= 1000
+
+test "the range ends at the lowest and highest percentile that missed readings could give" (
+  first: Value,
+  rest: List<Value>,
+  ends: (Value, Value),
+  per_mille: PerMille,
+) {
+  values: List<Int> = [Int(first)] + rest.map(value => Int(value))
+  within = Range { low: min(ends.0, ends.1), high: max(ends.0, ends.1) }
+  max_missed = each(0, 1, 2, 5, 30)
+
+  var possible = List<Int>()
+  for count in 0..=max_missed {
+    for value in [within.low, within.high] {
+      possible.push(try true_percentile(values + List.filled(count, value), per_mille))
+    }
+  }
+
+  expect summary_of(values, max_missed, within).percentile(Percentile.units(per_mille * 1000))
+    == Range { low: try possible.min(), high: try possible.max() }
+}
