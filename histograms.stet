@@ -98,3 +98,7 @@ internal fn Histogram.at_rank(self, rank: Int) -> Range {
   high = if @buckets.edges.get(bucket) is some(edge) { min(edge, @highest) } else { @highest }
   Range { low, high }
 }
+
+pub spec fn Histogram.has_all(self, values: [Int]) -> Bool {
+  every value in values { @values.has(value) }
+}

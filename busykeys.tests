@@ -1,0 +1,97 @@
+// Few counters, so that keys often share one.
+fn small_tracker(max_keys: Size, counters: Size = 3) -> Tracker {
+  Tracker.with_room(max_keys, counters, Buckets.of([0, 10, 20, 30]))
+}
+
+fn Tracker.add_times(edit self, times: Int, key: Str, value: Int) {
+  for _ in 0..times { @add(key, value) }
+}
+
+test "while there is room, a key gets a histogram at once and misses nothing" {
+  var tracker = small_tracker(2)
+  tracker.add("a", 5)
+  tracker.add("", 15)
+  expect tracker.summaries.keys() == ["a", ""]
+  expect tracker.summaries.all((_, summary) => summary.max_missed == 0)
+  expect tracker.remainder.count == 0
+}
+
+test "a key is promoted when it overtakes the quietest, which goes to the remainder" {
+  var tracker = small_tracker(2)
+  tracker.add_times(9, "steady", 5)
+  tracker.add_times(3, "fading", 15)
+  tracker.add_times(3, "rising", 25)
+  expect not tracker.summaries.has("rising")
+  expect tracker.remainder.counts == [0, 0, 0, 3, 0]
+
+  tracker.add("rising", 35)
+  expect tracker.summaries.keys() == ["steady", "rising"]
+  expect tracker.summaries["rising"].max_missed == 3
+  expect tracker.summaries["rising"].histogram.counts == [0, 0, 0, 0, 1]
+  expect tracker.remainder.counts == [0, 0, 3, 3, 0]
+}
+
+test "a key that comes back has missed what its old histogram held" {
+  var tracker = small_tracker(1)
+  tracker.add_times(3, "a", 5)
+  tracker.add_times(6, "b", 15)
+  expect tracker.summaries.keys() == ["b"]
+  tracker.add_times(4, "a", 25)
+  expect tracker.summaries["a"].max_missed == 6 and tracker.summaries["a"].histogram.count == 1
+}
+
+type Name = a | b | c | d | e | f
+type Value = Int where -5 <= it <= 35
+type Room = Int where 1 <= it <= 4
+
+// Some readings of one key in a row.
+type Burst { name: Name, values: List<Value> }
+
+fn readings_in(bursts: [Burst]) -> List<Reading> {
+  bursts.flat_map(burst => burst.values.map(value => Reading { key: burst.name.name, value }))
+}
+
+fn values_of(readings: [Reading], key: Str) -> List<Int> {
+  readings.filter(reading => reading.key == key).map(reading => reading.value)
+}
+
+test "the histograms and the remainder count every reading once" (
+  max_keys: Room,
+  counters: Room,
+  bursts: List<Burst>,
+) {
+  var tracker = small_tracker(max_keys, counters), expected = [0; 5]
+  for reading in readings_in(bursts) {
+    tracker.add(reading.key, reading.value)
+    expected[[0, 10, 20, 30].count(edge => edge < reading.value)] += 1
+
+    for bucket, count in expected {
+      own = tracker.summaries.values().sum(summary => summary.histogram.counts[bucket])
+      expect own + tracker.remainder.counts[bucket] == count
+    }
+
+    expect tracker.count == expected.sum()
+  }
+}
+
+test "busy keys have histograms, and none missed more than is recorded" (
+  max_keys: Room,
+  counters: Room,
+  bursts: List<Burst>,
+) {
+  var tracker = small_tracker(max_keys, counters), totals = Map<Text, Int>()
+  for reading in readings_in(bursts) {
+    tracker.add(reading.key, reading.value)
+    totals.increment(reading.key)
+
+    expect tracker.summaries.size <= max_keys
+    for key, total in totals {
+      if tracker.summaries.get(key) is some(summary) {
+        expect 0 <= total - summary.histogram.count <= summary.max_missed
+        expect summary.max_missed * max_keys <= tracker.count
+      } else {
+        expect total * max_keys <= tracker.count
+      }
+    }
+  }
+}
