@@ -4,7 +4,7 @@ pub module
 
 import ./buckets
 import ./histograms
-import ./percentiles
+import ./percentiles { is_percentile }
 import ./summaries
 import ./tallies { Tallies }
 
@@ -103,6 +103,27 @@ fn Tracker.demote(edit self, position: Size) {
   summary = @summaries.swap_remove(key) else never
   @tallies.raise(key, summary.max_readings())
   @remainder.absorb(summary.histogram)
+}
+
+// Returns a range that has this percentile of all the key's readings, or none if the key certainly
+// has no readings. A key without a histogram gets the whole span of the remainder, and so may a key
+// that was never seen, since the two can't always be told apart.
+pub fn Tracker.percentile(self, key: Str, percentile: Percentile) -> Range? {
+  claim every truth: Int {
+    if @is_true_percentile(key, percentile, truth) {
+      result is some(range) and range.low <= truth <= range.high
+    }
+  }
+
+  claim if @summaries.get(key) is some(summary) { result == summary.percentile(percentile) }
+
+  if @summaries.get(key) is some(summary) { return summary.percentile(percentile) }
+  if @tallies.get(key) == 0 { none } else { @remainder.extremes() }
+}
+
+// Whether `value` is this percentile of all the readings that the key has ever had.
+pub spec fn Tracker.is_true_percentile(self, key: Str, percentile: Percentile, value: Int) -> Bool {
+  is_percentile(readings_of(@history, key), percentile, value)
 }
 
 // The values of one key's readings, in the order that they came.

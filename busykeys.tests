@@ -1,3 +1,5 @@
+import ./plain { true_percentile }
+
 // Few counters, so that keys often share one.
 fn small_tracker(max_keys: Size, counters: Size = 3) -> Tracker {
   Tracker.with_room(max_keys, counters, Buckets.of([0, 10, 20, 30]))
@@ -38,6 +40,28 @@ test "a key that comes back has missed what its old histogram held" {
   expect tracker.summaries.keys() == ["b"]
   tracker.add_times(4, "a", 25)
   expect tracker.summaries["a"].max_missed == 6 and tracker.summaries["a"].histogram.count == 1
+}
+
+test "readings from before a key's promotion still count toward its percentiles" {
+  var tracker = small_tracker(1)
+  tracker.add_times(10, "first", 5)
+  tracker.add_times(10, "late", 35)
+  tracker.add_times(90, "late", 8)
+
+  // Its histogram only saw 8, but a tenth of its readings were 35.
+  expect tracker.summaries["late"].histogram.percentile(95) == Range { low: 8, high: 8 }
+  expect tracker.percentile("late", 95) == Range { low: 8, high: 35 }
+  expect tracker.percentile("late", 50) == Range { low: 8, high: 8 }
+}
+
+test "a key without a histogram gets the remainder's span, unless it's known to be unseen" {
+  var tracker = small_tracker(1, counters: 1000)
+  expect tracker.percentile("a", 50) is none
+  tracker.add_times(5, "a", 99)
+  tracker.add("b", 12)
+  tracker.add("c", 17)
+  expect tracker.percentile("b", 50) == Range { low: 12, high: 17 }
+  expect tracker.percentile("unseen", 50) is none
 }
 
 type Name = a | b | c | d | e | f
@@ -91,6 +115,28 @@ test "busy keys have histograms, and none missed more than is recorded" (
         expect summary.max_missed * max_keys <= tracker.count
       } else {
         expect total * max_keys <= tracker.count
+      }
+    }
+  }
+}
+
+test "every key's true percentile is in its range" (
+  max_keys: Room,
+  counters: Room,
+  bursts: List<Burst>,
+) {
+  var tracker = small_tracker(max_keys, counters), readings = List<Reading>()
+  for burst in bursts {
+    for reading in readings_in([burst]) {
+      tracker.add(reading.key, reading.value)
+      readings.push(reading)
+    }
+
+    for name in Name.all {
+      for per_mille in [0, 100, 500, 667, 900, 999, 1000] {
+        truth = true_percentile(values_of(readings, name.name), per_mille) else continue
+        range = try tracker.percentile(name.name, Percentile.units(per_mille * 1000))
+        expect range.low <= truth <= range.high
       }
     }
   }

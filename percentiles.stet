@@ -70,3 +70,10 @@ pub proof fn bracket_has_percentile(values: [Int], percentile: Percentile, range
     if is_percentile(values, percentile, truth) { range.low <= truth <= range.high }
   }
 }
+
+// The definition agrees with the usual recipe, which is to sort the values and take the one at the
+// rank. So every list but the empty one has a true percentile.
+pub proof fn sorting_finds_percentile(values: [Int], percentile: Percentile, rank: Int) {
+  require values.size >= 1, is_rank(percentile, values.size, rank)
+  claim rank <= values.size and is_percentile(values, percentile, values.sorted()[rank - 1])
+}
