@@ -46,6 +46,8 @@ pub type Tracker {
         and @remainder.has_all(readings_of(@history, key)))
   }
 
+  claim every key: Text { @tallies.get(key) <= @bar }
+
 pub data Reading { key: Text, value: Int }
 
 fn Tracker.with_room(max_keys: Size, counters: Size, buckets: Buckets) -> Tracker {
@@ -99,6 +101,8 @@ fn Tracker.make_room(edit self) -> Bool {
 
 // Moves a key's readings to the remainder. The last key takes its position.
 fn Tracker.demote(edit self, position: Size) {
+  proved require position < @summaries.size and @summaries.value_at(position).max_readings() == @bar
+
   key: Text = @summaries.key_at(position)
   summary = @summaries.swap_remove(key) else never
   @tallies.raise(key, summary.max_readings())
@@ -119,6 +123,85 @@ pub fn Tracker.percentile(self, key: Str, percentile: Percentile) -> Range? {
 
   if @summaries.get(key) is some(summary) { return summary.percentile(percentile) }
   if @tallies.get(key) == 0 { none } else { @remainder.extremes() }
+}
+
+// A key that has a histogram, with the range of one of its percentiles. It has had `counted`
+// readings for certain, and up to `max_missed` before those.
+pub data Row { key: Text, range: Range, counted: Int, max_missed: Int }
+
+// Returns a row for each key that has a histogram, with the busiest first, and ties in key order.
+pub fn Tracker.busiest(self, percentile: Percentile) -> List<Row> {
+  claim result.size == @summaries.size
+  claim every key, _ in @summaries {
+    any row in result { row.key == key }
+  }
+
+  claim every row in result { @summaries.has(row.key) and @is_truthful(row, percentile) }
+
+  var rows = List<Row>()
+  for key, summary in @summaries {
+    range = @percentile(key, percentile) else panic("a key is promoted with a reading")
+    rows.push(Row { key, range, counted: summary.histogram.count, max_missed: summary.max_missed })
+  }
+
+  rows.sort_by(row => (-(row.counted + row.max_missed), row.key[..]))
+  rows
+}
+
+// The keys whose percentile is, or may be, over a limit. Each list has the busiest key first, and
+// no key is in both.
+pub data Over { certainly: List<Row>, possibly: List<Row>, others: Others }
+
+// The keys without a histogram can't be named. Either none of them is over the limit, or some may
+// be, and each of those has at most this many readings.
+pub type Others = not_over | possibly_over(Int)
+
+// Lists the keys whose percentile is over `limit`. One that equals the limit isn't over it.
+pub fn Tracker.over(self, percentile: Percentile, limit: Int) -> Over {
+  claim every row in result.certainly { row.range.low > limit and @is_truthful(row, percentile) }
+  claim every row in result.possibly {
+    row.range.low <= limit < row.range.high and @is_truthful(row, percentile)
+  }
+
+  // No key is accused wrongly.
+  claim every row in result.certainly {
+    every truth: Int {
+      if @is_true_percentile(row.key, percentile, truth) { truth > limit }
+    }
+  }
+
+  // No key that's over the limit is passed off as fine.
+  claim every key: Text {
+    every truth: Int {
+      if @is_true_percentile(key, percentile, truth) and truth > limit {
+        if @summaries.has(key) {
+          (any row in result.certainly { row.key == key })
+            or any row in result.possibly { row.key == key }
+        } else {
+          result.others is :possibly_over(most) and readings_of(@history, key).size <= most
+        }
+      }
+    }
+  }
+
+  rows = @busiest(percentile)
+  has_slow_reading = @remainder.extremes() is some(range) and range.high > limit
+  Over {
+    certainly: rows.filter(row => row.range.verdict(limit) == :certainly_over),
+    possibly: rows.filter(row => row.range.verdict(limit) == :possibly_over),
+    others: if has_slow_reading { :possibly_over(@bar) } else { :not_over },
+  }
+}
+
+// Whether a row's range has its key's true percentile, and its counts have the true count between
+// them.
+pub spec fn Tracker.is_truthful(self, row: Row, percentile: Percentile) -> Bool {
+  row.counted <= readings_of(@history, row.key).size <= row.counted + row.max_missed
+    and every truth: Int {
+      if @is_true_percentile(row.key, percentile, truth) {
+        row.range.low <= truth <= row.range.high
+      }
+    }
 }
 
 // Whether `value` is this percentile of all the readings that the key has ever had.

@@ -64,6 +64,39 @@ test "a key without a histogram gets the remainder's span, unless it's known to 
   expect tracker.percentile("unseen", 50) is none
 }
 
+test "the busiest key comes first, and ties are in key order" {
+  var tracker = small_tracker(3)
+  expect tracker.busiest(50) == []
+  tracker.add("c", 1)
+  tracker.add("a", 2)
+  tracker.add_times(2, "b", 3)
+  expect tracker.busiest(50).map(row => row.key) == ["b", "a", "c"]
+}
+
+test "keys are sorted into certainly over, possibly over and the rest" {
+  var tracker = small_tracker(3)
+  tracker.add_times(50, "slow", 31)
+  tracker.add_times(50, "on the limit", 20)
+  tracker.add_times(4, "gone", 1)
+  expect tracker.over(95, limit: 20).others == :not_over
+
+  // Four slow readings arrive before its promotion.
+  tracker.add_times(4, "late", 25)
+  tracker.add_times(20, "late", 5)
+  expect tracker.over(95, limit: 20) == Over {
+    certainly: [
+      Row { key: "slow", range: Range { low: 31, high: 31 }, counted: 50, max_missed: 0 },
+    ],
+    possibly: [Row { key: "late", range: Range { low: 5, high: 25 }, counted: 20, max_missed: 4 }],
+    others: :possibly_over(4),
+  }
+
+  // With enough fast readings, those four can't reach its 95th percentile.
+  tracker.add_times(56, "late", 5)
+  expect tracker.over(95, limit: 20).possibly == []
+  expect tracker.over(95, limit: 25).others == :not_over
+}
+
 type Name = a | b | c | d | e | f
 type Value = Int where -5 <= it <= 35
 type Room = Int where 1 <= it <= 4
@@ -138,6 +171,30 @@ test "every key's true percentile is in its range" (
         range = try tracker.percentile(name.name, Percentile.units(per_mille * 1000))
         expect range.low <= truth <= range.high
       }
+    }
+  }
+}
+
+test "no key is accused wrongly, and no slow key is passed off as fine" (
+  max_keys: Room,
+  bursts: List<Burst>,
+  limit: Value,
+) {
+  var tracker = small_tracker(max_keys)
+  readings = readings_in(bursts)
+  for reading in readings { tracker.add(reading.key, reading.value) }
+
+  per_mille = each(0, 500, 900, 1000)
+  over = tracker.over(Percentile.units(per_mille * 1000), limit)
+  for name in Name.all {
+    values = values_of(readings, name.name)
+    is_over = true_percentile(values, per_mille) is some(truth) and truth > limit
+    listings = (over.certainly + over.possibly).count(row => row.key == name.name)
+    expect listings <= 1
+    expect is_over or not over.certainly.any(row => row.key == name.name)
+    if is_over and listings == 0 {
+      expect not tracker.summaries.has(name.name)
+      expect over.others is :possibly_over(most) and values.size <= most
     }
   }
 }
