@@ -32,7 +32,17 @@ pub type Tracker {
   bar: Int = 0,
   swept: Size = 0,
 }
+  claim @summaries.size <= @max_keys
   claim every _, summary in @summaries { identical(summary.histogram.buckets, @remainder.buckets) }
+
+  // The histograms and the remainder together count every reading exactly once.
+  claim @count == @history.size
+  claim @count == @remainder.count + @summaries.values().sum(summary => summary.histogram.count)
+  claim every bucket in 0..@remainder.counts.size {
+    @remainder.counts[bucket]
+        + @summaries.values().sum(summary => summary.histogram.count_in(bucket))
+      == @history.count(reading => @remainder.buckets.holds(bucket, reading.value))
+  }
 
   // A key's summary accounts for all of its readings, and those that it missed are in the
   // remainder.
@@ -60,29 +70,55 @@ fn Tracker.with_room(max_keys: Size, counters: Size, buckets: Buckets) -> Tracke
 pub fn Tracker.add(edit self, key: Str, value: Int) {
   claim @history == old @history + [Reading { key, value }]
 
-  if edit @summaries.get(key) is some(summary) {
-    summary.add(value)
-  } else {
-    tally = @tallies.get(key)
-    if tally == @bar and @make_room() {
-      spec missed = readings_of(@history, key)
-      var promoted =
-        Summary.new(@remainder.buckets, tally, @remainder.extremes(), proof_only(missed))
-      promoted.add(value)
-      @summaries[key] = promoted
-    } else {
-      @tallies.raise(key, tally + 1)
-      @remainder.add(value)
-    }
-  }
+  if @summaries.position(key) is some(position) { return @add_to_summary(position, value) }
 
+  tally = @tallies.get(key)
+  if tally == @bar and @make_room() {
+    @promote(key)
+    @add_to_summary(@summaries.size - 1, value)
+  } else {
+    @add_to_remainder(key, value, tally)
+  }
+}
+
+fn Tracker.add_to_summary(edit self, position: Size, value: Int) {
+  proved require position < @summaries.size
+
+  spec key = @summaries.key_at(position)
+  @summaries.value_at(position).add(value)
   @count += 1
   @history = proof_only(@history + [Reading { key, value }])
+}
+
+fn Tracker.add_to_remainder(edit self, key: Str, value: Int, tally: Int) {
+  proved require not @summaries.has(key) and tally == @tallies.get(key) and tally < @bar
+
+  @tallies.raise(key, tally + 1)
+  @remainder.add(value)
+  @count += 1
+  @history = proof_only(@history + [Reading { key, value }])
+}
+
+// Gives a key that's on the bar an empty histogram, in the last position.
+fn Tracker.promote(edit self, key: Str) {
+  proved require not @summaries.has(key) and @summaries.size < @max_keys
+
+  spec missed = readings_of(@history, key)
+  @summaries[key] = Summary.new(@remainder.buckets, @bar, @remainder.extremes(), proof_only(missed))
 }
 
 // Makes room for a key that's passing the bar, and returns true. If every place has a key that has
 // passed it already, this raises the bar and returns false.
 fn Tracker.make_room(edit self) -> Bool {
+  claim if result {
+    @summaries.size < @max_keys and @bar == old @bar
+  } else {
+    @bar == old @bar + 1 and identical(@tallies, old @tallies)
+  }
+
+  claim identical(@history, old @history)
+  claim every key, _ in @summaries { (old @summaries).has(key) }
+
   if @summaries.size < @max_keys { return true }
 
   while @swept < @summaries.size {
@@ -102,6 +138,9 @@ fn Tracker.make_room(edit self) -> Bool {
 // Moves a key's readings to the remainder. The last key takes its position.
 fn Tracker.demote(edit self, position: Size) {
   proved require position < @summaries.size and @summaries.value_at(position).max_readings() == @bar
+  claim @summaries.size == old @summaries.size - 1
+  claim @bar == old @bar and @max_keys == old @max_keys and identical(@history, old @history)
+  claim every key, _ in @summaries { (old @summaries).has(key) }
 
   key: Text = @summaries.key_at(position)
   summary = @summaries.swap_remove(key) else never

@@ -102,3 +102,5 @@ internal fn Histogram.at_rank(self, rank: Int) -> Range {
 pub spec fn Histogram.has_all(self, values: [Int]) -> Bool {
   every value in values { @values.has(value) }
 }
+
+pub spec fn Histogram.count_in(self, bucket: Int) -> Int { @counts.get(bucket) else 0 }
