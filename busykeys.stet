@@ -56,7 +56,17 @@ pub type Tracker {
         and @remainder.has_all(readings_of(@history, key)))
   }
 
+  // The bar separates the two kinds of key.
   claim every key: Text { @tallies.get(key) <= @bar }
+  claim every _, summary in @summaries { summary.max_missed <= @bar <= summary.max_readings() }
+  claim @swept <= @summaries.size
+  claim every position in 0..@swept { @summaries.value_at(position).max_readings() > @bar }
+
+  // It takes a reading for each place to raise the bar by one, so it stays low.
+  claim @bar >= 0
+  claim @summaries.values().sum(summary => summary.histogram.count + summary.max_missed)
+      + (@max_keys - @summaries.size) * @bar
+    <= @count
 
 pub data Reading { key: Text, value: Int }
 
@@ -137,7 +147,8 @@ fn Tracker.make_room(edit self) -> Bool {
 
 // Moves a key's readings to the remainder. The last key takes its position.
 fn Tracker.demote(edit self, position: Size) {
-  proved require position < @summaries.size and @summaries.value_at(position).max_readings() == @bar
+  proved require @swept <= position < @summaries.size
+  proved require @summaries.value_at(position).max_readings() == @bar
   claim @summaries.size == old @summaries.size - 1
   claim @bar == old @bar and @max_keys == old @max_keys and identical(@history, old @history)
   claim every key, _ in @summaries { (old @summaries).has(key) }
@@ -230,6 +241,22 @@ pub fn Tracker.over(self, percentile: Percentile, limit: Int) -> Over {
     possibly: rows.filter(row => row.range.verdict(limit) == :possibly_over),
     others: if has_slow_reading { :possibly_over(@bar) } else { :not_over },
   }
+}
+
+// With room for k keys, a key that has more than one in k of the readings has a histogram, and no
+// key is said to have missed more than that share.
+pub proof fn busy_keys_are_tracked(tracker: Tracker, key: Str) {
+  claim if readings_of(tracker.history, key).size * tracker.max_keys > tracker.history.size {
+    tracker.summaries.has(key)
+  }
+
+  claim if tracker.summaries.get(key) is some(summary) {
+    summary.max_missed * tracker.max_keys <= tracker.history.size
+  }
+
+  prove tracker.summaries.values().sum(summary => summary.histogram.count + summary.max_missed)
+    >= tracker.summaries.size * tracker.bar
+  prove tracker.bar * tracker.max_keys <= tracker.count
 }
 
 // Whether a row's range has its key's true percentile, and its counts have the true count between
