@@ -3,17 +3,21 @@
 pub module
 
 import ./buckets
+import ./budget
 import ./histograms
 import ./percentiles { is_percentile }
 import ./summaries
 import ./tallies { Tallies }
 
 pub type Buckets = buckets.Buckets
+pub type BudgetTooSmall = budget.BudgetTooSmall
 pub type Histogram = histograms.Histogram
 pub type Percentile = percentiles.Percentile
 pub type Range = percentiles.Range
 pub type Summary = summaries.Summary
 pub type Verdict = percentiles.Verdict
+
+pub const default_max_key_bytes = 64
 
 // A key without a histogram has its readings counted in `remainder`, and `tallies` limits how many
 // those are. No tally is above `bar`, and no key with a histogram has a `max_readings` below it. A
@@ -24,7 +28,8 @@ pub type Verdict = percentiles.Verdict
 // each height of the bar. `history` is every reading, which only the proofs can see.
 pub type Tracker {
   pub readonly max_keys: Size,
-  pub readonly summaries: Map<Text, Summary> = Map(),
+  pub readonly max_key_bytes: Size,
+  pub readonly summaries: Map<Text, Summary>,
   pub readonly remainder: Histogram,
   pub readonly count: Int = 0,
   pub readonly history: ProofOnly<List<Reading>> = proof_only([]),
@@ -33,6 +38,7 @@ pub type Tracker {
   swept: Size = 0,
 }
   claim @summaries.size <= @max_keys
+  claim every key, _ in @summaries { key.size <= @max_key_bytes }
   claim every _, summary in @summaries { identical(summary.histogram.buckets, @remainder.buckets) }
 
   // The histograms and the remainder together count every reading exactly once.
@@ -70,15 +76,70 @@ pub type Tracker {
 
 pub data Reading { key: Text, value: Int }
 
-fn Tracker.with_room(max_keys: Size, counters: Size, buckets: Buckets) -> Tracker {
-  require max_keys >= 1, counters >= 1
+pub data KeyTooLong { key_bytes: Size, max_key_bytes: Size }
 
-  Tracker { max_keys, remainder: Histogram.new(buckets), tallies: Tallies.new(counters) }
+KeyTooLong is Shown {
+  fn text(self) -> Text {
+    "a key has {@key_bytes} bytes, but max_key_bytes is {@max_key_bytes}"
+  }
 }
 
-// Counts one reading of a key.
-pub fn Tracker.add(edit self, key: Str, value: Int) {
-  claim @history == old @history + [Reading { key, value }]
+// Makes a tracker with room for as many keys as fit in `budget_bytes`. It allocates part of that at
+// once, and the rest as keys arrive.
+pub fn Tracker.new(
+  budget_bytes: Int,
+  buckets: Buckets,
+  max_key_bytes: Size = default_max_key_bytes,
+) -> Tracker fails BudgetTooSmall {
+  claim if succeeds {
+    result.history.size == 0 and result.max_key_bytes == max_key_bytes
+  }
+
+  max_keys = budget.keys_for(budget_bytes, buckets, max_key_bytes)
+  Tracker.with_room(max_keys, max_keys * budget.counters_per_key, buckets, max_key_bytes)
+}
+
+// Returns the smallest budget that gives a tracker room for this many keys.
+pub fn budget_for(
+  keys: Size,
+  buckets: Buckets,
+  max_key_bytes: Size = default_max_key_bytes,
+) -> Int {
+  budget.bytes_for(keys, buckets, max_key_bytes)
+}
+
+fn Tracker.with_room(
+  max_keys: Size,
+  counters: Size,
+  buckets: Buckets,
+  max_key_bytes: Size,
+) -> Tracker {
+  require max_keys >= 1, counters >= 1
+
+  // A map that grew by doubling could end up with twice the room that was budgeted.
+  var summaries = Map<Text, Summary>()
+  summaries.reserve(max_keys)
+  Tracker {
+    max_keys,
+    max_key_bytes,
+    summaries,
+    remainder: Histogram.new(buckets),
+    tallies: Tallies.new(counters),
+  }
+}
+
+// Counts one reading of a key. A key that's too long for the budget is refused and not counted.
+pub fn Tracker.add(edit self, key: Str, value: Int) fails KeyTooLong {
+  claim fails == (key.size > old @max_key_bytes)
+  claim if succeeds {
+    @history == old @history + [Reading { key, value }]
+  } else {
+    identical(self, old self)
+  }
+
+  if key.size > @max_key_bytes {
+    fail KeyTooLong { key_bytes: key.size, max_key_bytes: @max_key_bytes }
+  }
 
   if @summaries.position(key) is some(position) { return @add_to_summary(position, value) }
 
@@ -111,7 +172,9 @@ fn Tracker.add_to_remainder(edit self, key: Str, value: Int, tally: Int) {
 
 // Gives a key that's on the bar an empty histogram, in the last position.
 fn Tracker.promote(edit self, key: Str) {
-  proved require not @summaries.has(key) and @summaries.size < @max_keys
+  proved require not @summaries.has(key)
+    and @summaries.size < @max_keys
+    and key.size <= @max_key_bytes
 
   spec missed = readings_of(@history, key)
   @summaries[key] = Summary.new(@remainder.buckets, @bar, @remainder.extremes(), proof_only(missed))
@@ -126,7 +189,7 @@ fn Tracker.make_room(edit self) -> Bool {
     @bar == old @bar + 1 and identical(@tallies, old @tallies)
   }
 
-  claim identical(@history, old @history)
+  claim identical(@history, old @history) and @max_key_bytes == old @max_key_bytes
   claim every key, _ in @summaries { (old @summaries).has(key) }
 
   if @summaries.size < @max_keys { return true }
@@ -150,7 +213,8 @@ fn Tracker.demote(edit self, position: Size) {
   proved require @swept <= position < @summaries.size
   proved require @summaries.value_at(position).max_readings() == @bar
   claim @summaries.size == old @summaries.size - 1
-  claim @bar == old @bar and @max_keys == old @max_keys and identical(@history, old @history)
+  claim @max_keys == old @max_keys and @max_key_bytes == old @max_key_bytes
+  claim @bar == old @bar and identical(@history, old @history)
   claim every key, _ in @summaries { (old @summaries).has(key) }
 
   key: Text = @summaries.key_at(position)
@@ -171,7 +235,11 @@ pub fn Tracker.percentile(self, key: Str, percentile: Percentile) -> Range? {
 
   claim if @summaries.get(key) is some(summary) { result == summary.percentile(percentile) }
 
-  if @summaries.get(key) is some(summary) { return summary.percentile(percentile) }
+  if @summaries.get(key) is some(summary) {
+    prove summary.readings() == readings_of(@history, key)
+    return summary.percentile(percentile)
+  }
+
   if @tallies.get(key) == 0 { none } else { @remainder.extremes() }
 }
 

@@ -1,8 +1,9 @@
+import sim
 import ./plain { true_percentile }
 
 // Few counters, so that keys often share one.
 fn small_tracker(max_keys: Size, counters: Size = 3) -> Tracker {
-  Tracker.with_room(max_keys, counters, Buckets.of([0, 10, 20, 30]))
+  Tracker.with_room(max_keys, counters, Buckets.of([0, 10, 20, 30]), max_key_bytes: 16)
 }
 
 fn Tracker.add_times(edit self, times: Int, key: Str, value: Int) {
@@ -95,6 +96,29 @@ test "keys are sorted into certainly over, possibly over and the rest" {
   tracker.add_times(56, "late", 5)
   expect tracker.over(95, limit: 20).possibly == []
   expect tracker.over(95, limit: 25).others == :not_over
+}
+
+test "a key that's too long is refused, and changes nothing" {
+  var tracker = Tracker.new(10_000, Buckets.of([]), max_key_bytes: 4)
+  tracker.add("four", 1)
+  expect tracker.add("fouré", 2) fails KeyTooLong { key_bytes: 6, max_key_bytes: 4 }
+  expect tracker.count == 1 and tracker.summaries.size == 1 and tracker.remainder.count == 0
+}
+
+test "a full tracker has asked the heap for no more than its budget" {
+  buckets = each(Buckets.of([]), Buckets.growing(1, 60_000))
+  max_keys = each(1, 9, 129, 513)
+  max_key_bytes = each(4, 500)
+  keys = List.filled_by(max_keys, id => id.zero_pad(max_key_bytes))
+  budget_bytes = budget_for(max_keys, buckets, max_key_bytes)
+
+  used = sim.bytes_allocated(() => {
+    var tracker = Tracker.new(budget_bytes, buckets, max_key_bytes)
+    for key in keys { tracker.add(key, 1) }
+    expect tracker.summaries.size == max_keys and tracker.max_keys == max_keys
+  })
+
+  expect budget_bytes / 4 < used <= budget_bytes
 }
 
 type Name = a | b | c | d | e | f

@@ -3,7 +3,9 @@
 
 import ./buckets { Buckets }
 import ./histograms { Histogram }
-import ./percentiles { Percentile, Range, brackets, count_up_to, is_rank, rank_of, reaches }
+import ./percentiles {
+  Percentile, Range, bracket_has_percentile, count_up_to, is_percentile, is_rank, rank_of, reaches,
+}
 
 // The key may have had anything from 0 to `max_missed` readings before its histogram began. They
 // were all within `missed_within`, which is none only if there were none. `missed` is those
@@ -35,8 +37,10 @@ pub fn Summary.max_readings(self) -> Int { @histogram.count + @max_missed }
 // Returns a range that has this percentile of all the key's readings, including the missed ones.
 // It's none if the key certainly has no readings.
 pub fn Summary.percentile(self, percentile: Percentile) -> Range? {
-  claim if @readings().size > 0 {
-    result is some(range) and brackets(@readings(), percentile, range)
+  claim every truth: Int {
+    if is_percentile(@readings(), percentile, truth) {
+      result is some(range) and range.low <= truth <= range.high
+    }
   }
 
   claim if @max_missed == 0 { result == @histogram.percentile(percentile) }
@@ -55,6 +59,7 @@ pub fn Summary.percentile(self, percentile: Percentile) -> Range? {
   if rank <= @histogram.count { high = min(high, @histogram.at_rank(rank).high) }
   proof not_reached_below(self, percentile, rank, low - 1)
   proof reached_above(self, percentile, rank, high)
+  proof bracket_has_percentile(@readings(), percentile, Range { low, high })
   Range { low, high }
 }
 

@@ -1,0 +1,54 @@
+// Turns a memory budget in bytes into a number of keys, and back.
+
+import ./buckets { Buckets }
+
+// More counters mean that fewer quiet keys share one, and so are mistaken for a busy key.
+pub const counters_per_key = 64
+
+// The tracker's own fields, and what its lists and its map take however short they are.
+const tracker_bytes = 1024
+
+// A key's entry in the map of summaries, which is 136 bytes, and up to 32 of that map's index.
+const entry_bytes = 168
+
+const int_bytes = 8
+
+pub data BudgetTooSmall { budget_bytes: Int, needed_bytes: Int }
+
+BudgetTooSmall is Shown {
+  fn text(self) -> Text {
+    "budget_bytes is {@budget_bytes}, but one key with these buckets needs {@needed_bytes}"
+  }
+}
+
+// Returns the smallest budget that has room for this many keys.
+pub fn bytes_for(keys: Size, buckets: Buckets, max_key_bytes: Size) -> Int {
+  shared_bytes(buckets) + keys * bytes_per_key(buckets, max_key_bytes)
+}
+
+// Returns the most keys that fit in a budget.
+pub fn keys_for(budget_bytes: Int, buckets: Buckets, max_key_bytes: Size) -> Size
+    fails BudgetTooSmall {
+  claim fails == (budget_bytes < bytes_for(1, buckets, max_key_bytes))
+  claim if succeeds {
+    result >= 1 and bytes_for(result, buckets, max_key_bytes) <= budget_bytes
+  }
+
+  needed_bytes = bytes_for(1, buckets, max_key_bytes)
+  if budget_bytes < needed_bytes { fail BudgetTooSmall { budget_bytes, needed_bytes } }
+  (budget_bytes - shared_bytes(buckets)) / bytes_per_key(buckets, max_key_bytes)
+}
+
+// The remainder and the edges each have a number for every bucket.
+fn shared_bytes(buckets: Buckets) -> Int {
+  tracker_bytes + 2 * block_bytes(buckets.count() * int_bytes)
+}
+
+fn bytes_per_key(buckets: Buckets, max_key_bytes: Size) -> Int {
+  block_bytes(buckets.count() * int_bytes)
+    + block_bytes(max_key_bytes)
+    + block_bytes(entry_bytes + counters_per_key * int_bytes)
+}
+
+// The allocator rounds a block up, by as much as a quarter, or to a multiple of 16.
+fn block_bytes(size: Int) -> Int { size + size / 4 + 16 }
