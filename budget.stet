@@ -2,8 +2,9 @@
 
 import ./buckets { Buckets }
 
-// More counters mean that fewer quiet keys share one, and so are mistaken for a busy key.
-pub const counters_per_key = 64
+// More counters mean that fewer quiet keys share one and are mistaken for a busy key, but leave
+// less for histograms. Of the powers of two from 8 to 128, this gave the demo the lowest bar.
+pub const counters_per_key = 32
 
 // The tracker's own fields, and what its lists and its map take however short they are.
 const tracker_bytes = 1024
