@@ -254,7 +254,12 @@ pub fn Tracker.busiest(self, percentile: Percentile) -> List<Row> {
     any row in result { row.key == key }
   }
 
-  claim every row in result { @summaries.has(row.key) and @is_truthful(row, percentile) }
+  claim every row in result { @is_truthful(row, percentile) }
+  claim every row in result {
+    @summaries.get(row.key) is some(summary)
+      and row.max_missed == summary.max_missed
+      and row.range == @percentile(row.key, percentile)
+  }
 
   var rows = List<Row>()
   for key, summary in @summaries {
@@ -280,6 +285,8 @@ pub fn Tracker.over(self, percentile: Percentile, limit: Int) -> Over {
   claim every row in result.possibly {
     row.range.low <= limit < row.range.high and @is_truthful(row, percentile)
   }
+
+  claim every row in result.certainly + result.possibly { @busiest(percentile).has(row) }
 
   // No key is accused wrongly.
   claim every row in result.certainly {

@@ -67,6 +67,7 @@ pub fn Histogram.extremes(self) -> Range? {
 pub fn Histogram.percentile(self, percentile: Percentile) -> Range? {
   claim (result is none) == (@count == 0)
   claim if result is some(range) { brackets(@values, percentile, range) }
+  claim if result is some(range) { @buckets.find(range.low) == @buckets.find(range.high) }
 
   if @count == 0 { none } else { @at_rank(rank_of(percentile, @count)) }
 }
