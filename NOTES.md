@@ -20,3 +20,14 @@
 6. A busy key has its own histogram. With room for k keys, that is any key with more than one in k
    of the readings.
 7. A tracker stays within its memory budget, however many keys and readings arrive.
+
+## Other rules
+- While there is room, a key gets a histogram with its first reading. After that, it takes the place
+  of the key with the fewest possible readings once its own tally is higher. A tie changes nothing.
+- A demoted key's histogram is merged into the remainder for good. If the key is promoted again, all
+  its earlier readings count as missed.
+- Keys without a histogram share tallies, so a quiet key may be promoted on others' readings, and a
+  key that was never seen may get a range.
+- "Busiest first" goes by counted plus possibly missed readings, and ties are in key order.
+- Keys are compared byte for byte, and the empty key is a key like any other.
+- The same readings in the same order always give the same answers.
