@@ -85,10 +85,10 @@ internal fn Histogram.at_rank(self, rank: Int) -> Range {
 
   var bucket = 0, below = 0
   while below + @counts[bucket] < rank {
-    invariant 0 <= bucket <= @buckets.edges.size
     invariant below < rank and below == @buckets.count_before(bucket, @values)
     decreases @counts.size - bucket
 
+    // The values before the next bucket are those before this one, and those in it.
     proof counts_add_up(@buckets, bucket, @values)
     below += @counts[bucket]
     bucket += 1

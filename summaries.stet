@@ -82,10 +82,6 @@ proof fn not_reached_below(summary: Summary, percentile: Percentile, rank: Int, 
     or count_up_to(counted, limit) < rank - summary.max_missed
 
   claim not reaches(summary.readings(), percentile, limit)
-
-  prove count_up_to(summary.readings(), limit)
-    == count_up_to(summary.missed, limit) + count_up_to(counted, limit)
-  scaling_keeps_order(percentile.units, 1_000_000, summary.max_missed - summary.missed.size)
 }
 
 // Missed readings can't push the percentile past `limit` if none was above it and nor is the
@@ -101,5 +97,4 @@ proof fn reached_above(summary: Summary, percentile: Percentile, rank: Int, limi
 
   prove count_up_to(summary.readings(), limit)
     == count_up_to(summary.missed, limit) + count_up_to(counted, limit)
-  scaling_keeps_order(percentile.units, 1_000_000, summary.missed.size)
 }
