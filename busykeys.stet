@@ -257,9 +257,12 @@ pub fn Tracker.busiest(self, percentile: Percentile) -> List<Row> {
   claim every row in result { @is_truthful(row, percentile) }
   claim every row in result {
     @summaries.get(row.key) is some(summary)
+      and row.counted == summary.histogram.count
       and row.max_missed == summary.max_missed
       and row.range == @percentile(row.key, percentile)
   }
+
+  claim is_busiest_first(result)
 
   var rows = List<Row>()
   for key, summary in @summaries {
@@ -287,6 +290,7 @@ pub fn Tracker.over(self, percentile: Percentile, limit: Int) -> Over {
   }
 
   claim every row in result.certainly + result.possibly { @busiest(percentile).has(row) }
+  claim is_busiest_first(result.certainly) and is_busiest_first(result.possibly)
 
   // No key is accused wrongly.
   claim every row in result.certainly {
@@ -332,6 +336,18 @@ pub proof fn busy_keys_are_tracked(tracker: Tracker, key: Str) {
   prove tracker.summaries.values().sum(summary => summary.histogram.count + summary.max_missed)
     >= tracker.summaries.size * tracker.bar
   prove tracker.bar * tracker.max_keys <= tracker.count
+}
+
+// Whether the rows go from the most possible readings to the fewest, with ties in key order.
+pub spec fn is_busiest_first(rows: [Row]) -> Bool {
+  every j in 0..rows.size {
+    every i in 0..j { is_busier(rows[i], rows[j]) }
+  }
+}
+
+pub spec fn is_busier(first: Row, second: Row) -> Bool {
+  lead = (first.counted + first.max_missed) - (second.counted + second.max_missed)
+  lead > 0 or (lead == 0 and first.key < second.key)
 }
 
 // Whether a row's range has its key's true percentile, and its counts have the true count between

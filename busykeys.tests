@@ -74,6 +74,25 @@ test "the busiest key comes first, and ties are in key order" {
   expect tracker.busiest(50).map(row => row.key) == ["b", "a", "c"]
 }
 
+test "readings that a key may have missed count toward its place" {
+  var tracker = small_tracker(2)
+  tracker.add_times(5, "steady", 5)
+  tracker.add_times(3, "gone", 5)
+  tracker.add_times(6, "surging", 5)
+  expect tracker.busiest(50).map(row => (row.key, row.counted, row.max_missed))
+    == [("surging", 3, 3), ("steady", 5, 0)]
+}
+
+test "both lists of keys over a limit have the busiest first, and ties in key order" {
+  var tracker = small_tracker(4)
+  for (key, times) in [("d", 2), ("a", 1), ("c", 3), ("b", 2)] {
+    for value in [11, 15, 19] { tracker.add_times(times, key, value) }
+  }
+
+  expect tracker.over(50, limit: 10).certainly.map(row => row.key) == ["c", "b", "d", "a"]
+  expect tracker.over(50, limit: 15).possibly.map(row => row.key) == ["c", "b", "d", "a"]
+}
+
 test "keys are sorted into certainly over, possibly over and the rest" {
   var tracker = small_tracker(3)
   tracker.add_times(50, "slow", 31)
