@@ -313,6 +313,14 @@ pub fn Tracker.over(self, percentile: Percentile, limit: Int) -> Over {
     }
   }
 
+  // Other keys are only suspected if the remainder has a slow reading, and never a busy key.
+  claim (result.others is :possibly_over(_)) == any value in @remainder.values { value > limit }
+  claim if result.others is :possibly_over(most) {
+    most * @max_keys <= @history.size
+      and every _, summary in @summaries { most <= summary.histogram.count + summary.max_missed }
+  }
+
+  proof bar_is_low(self)
   rows = @busiest(percentile)
   has_slow_reading = @remainder.extremes() is some(range) and range.high > limit
   Over {
@@ -333,9 +341,14 @@ pub proof fn busy_keys_are_tracked(tracker: Tracker, key: Str) {
     summary.max_missed * tracker.max_keys <= tracker.history.size
   }
 
+  bar_is_low(tracker)
+}
+
+proof fn bar_is_low(tracker: Tracker) {
+  claim tracker.bar * tracker.max_keys <= tracker.count
+
   prove tracker.summaries.values().sum(summary => summary.histogram.count + summary.max_missed)
     >= tracker.summaries.size * tracker.bar
-  prove tracker.bar * tracker.max_keys <= tracker.count
 }
 
 // Whether the rows go from the most possible readings to the fewest, with ties in key order.

@@ -117,6 +117,15 @@ test "keys are sorted into certainly over, possibly over and the rest" {
   expect tracker.over(95, limit: 25).others == :not_over
 }
 
+test "with one key left out, the number in `others` is exactly its readings" {
+  most = each(1, 101, 5000)
+  var tracker = small_tracker(2)
+  tracker.add_times(3 * most, "large", 5)
+  tracker.add_times(2 * most, "medium", 5)
+  tracker.add_times(most, "small", 25)
+  expect tracker.over(99, limit: 20).others == :possibly_over(most)
+}
+
 test "a key that's too long is refused, and changes nothing" {
   var tracker = Tracker.new(10_000, Buckets.of([]), max_key_bytes: 4)
   tracker.add("four", 1)

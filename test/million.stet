@@ -75,7 +75,12 @@ fn main() {
     ensure(if is_over { is_admitted } else { not certainly.has(key) }, "{key} is listed rightly")
   }
 
-  // Ranges that were all as wide as possible would pass the checks above.
+  // Answers that were all as wide as possible would pass the checks above.
+  ensure(
+    over.others is :possibly_over(most) and most * tracker.max_keys <= readings,
+    "`others` rules out every busy key",
+  )
+
   for rank in 1..=100 {
     for id in [rank, 1000 + rank] {
       ensure(certainly.has(key_of(id)) == (id % 7 >= 5), "large customer {id} is told apart")
