@@ -17,6 +17,10 @@ test "growing buckets start at `from` and end at `to`" {
   expect Buckets.growing(0, Int.max_value(), Int.max_value()).edges.last() == Int.max_value()
 }
 
+test "growing buckets are 10% wide by default" {
+  expect Buckets.growing(1000, 1400).edges.value == [999, 1100, 1211, 1333, 1400]
+}
+
 test "no growing bucket is wider than its percent" (from: u16, span: u32, extra: u8) {
   percent = Int(extra) + 1
   edges = Buckets.growing(from, Int(from) + span, percent).edges

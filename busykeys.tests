@@ -133,6 +133,36 @@ test "a key that's too long is refused, and changes nothing" {
   expect tracker.count == 1 and tracker.summaries.size == 1 and tracker.remainder.count == 0
 }
 
+test "keys may have 64 bytes by default, in a tracker and in its budget" {
+  buckets = Buckets.of([])
+  expect budget_for(100, buckets) == budget_for(100, buckets, max_key_bytes: 64)
+
+  var tracker = Tracker.new(10_000, buckets)
+  tracker.add("k".repeat(64), 1)
+  expect tracker.add("k".repeat(65), 1) fails KeyTooLong { key_bytes: 65, max_key_bytes: 64 }
+}
+
+test "README.md's example gives the answers that it shows, at about 1.6 KB a key" {
+  buckets = Buckets.growing(from: 1, to: 60_000).with_edge(500)
+  var tracker = Tracker.new(budget_bytes: 1_000_000, buckets)
+  for ms in 1..=1000 {
+    tracker.add("acme", ms)
+    tracker.add("globex", ms / 10)
+  }
+
+  expect tracker.percentile("globex", 99.5) == Range { low: 93, high: 100 }
+  acme = Row { key: "acme", range: Range { low: 962, high: 1000 }, counted: 1000, max_missed: 0 }
+  expect tracker.over(99, limit: 500) == Over { certainly: [acme], possibly: [], others: :not_over }
+  expect budget_for(2, buckets) - budget_for(1, buckets) == 1648
+}
+
+test "each refusal says which number was too large or too small" {
+  expect "{KeyTooLong { key_bytes: 6, max_key_bytes: 4 }}"
+    == "a key has 6 bytes, but max_key_bytes is 4"
+  expect "{BudgetTooSmall { budget_bytes: 9, needed_bytes: 2000 }}"
+    == "budget_bytes is 9, but one key with these buckets needs 2000"
+}
+
 test "a full tracker has asked the heap for no more than its budget" {
   buckets = each(Buckets.of([]), Buckets.growing(1, 60_000))
   max_keys = each(1, 9, 129, 513)
