@@ -41,6 +41,9 @@ pub type Tracker {
   claim every key, _ in @summaries { key.size <= @max_key_bytes }
   claim every _, summary in @summaries { identical(summary.histogram.buckets, @remainder.buckets) }
 
+  // A key is promoted along with a reading, so it always has a range to report.
+  claim every _, summary in @summaries { summary.histogram.count >= 1 }
+
   // The histograms and the remainder together count every reading exactly once.
   claim @count == @history.size
   claim @count == @remainder.count + @summaries.values().sum(summary => summary.histogram.count)
@@ -145,8 +148,7 @@ pub fn Tracker.add(edit self, key: Str, value: Int) fails KeyTooLong {
 
   tally = @tallies.get(key)
   if tally == @bar and @make_room() {
-    @promote(key)
-    @add_to_summary(@summaries.size - 1, value)
+    @promote(key, value)
   } else {
     @add_to_remainder(key, value, tally)
   }
@@ -170,14 +172,18 @@ fn Tracker.add_to_remainder(edit self, key: Str, value: Int, tally: Int) {
   @history = proof_only(@history + [Reading { key, value }])
 }
 
-// Gives a key that's on the bar an empty histogram, in the last position.
-fn Tracker.promote(edit self, key: Str) {
+// Gives a key that's on the bar a histogram, and counts its first reading there.
+fn Tracker.promote(edit self, key: Str, value: Int) {
   proved require not @summaries.has(key)
     and @summaries.size < @max_keys
     and key.size <= @max_key_bytes
 
   spec missed = readings_of(@history, key)
-  @summaries[key] = Summary.new(@remainder.buckets, @bar, @remainder.extremes(), proof_only(missed))
+  var summary = Summary.new(@remainder.buckets, @bar, @remainder.extremes(), proof_only(missed))
+  summary.add(value)
+  @summaries[key] = summary
+  @count += 1
+  @history = proof_only(@history + [Reading { key, value }])
 }
 
 // Makes room for a key that's passing the bar, and returns true. If every place has a key that has
@@ -227,6 +233,8 @@ fn Tracker.demote(edit self, position: Size) {
 // has no readings. A key without a histogram gets the whole span of the remainder, and so may a key
 // that was never seen, since the two can't always be told apart.
 pub fn Tracker.percentile(self, key: Str, percentile: Percentile) -> Range? {
+  claim never panics
+  claim terminates
   claim every truth: Int {
     if @is_true_percentile(key, percentile, truth) {
       result is some(range) and range.low <= truth <= range.high
@@ -249,6 +257,8 @@ pub data Row { key: Text, range: Range, counted: Int, max_missed: Int }
 
 // Returns a row for each key that has a histogram, with the busiest first, and ties in key order.
 pub fn Tracker.busiest(self, percentile: Percentile) -> List<Row> {
+  claim never panics
+  claim terminates
   claim result.size == @summaries.size
   claim every key, _ in @summaries {
     any row in result { row.key == key }
@@ -266,7 +276,9 @@ pub fn Tracker.busiest(self, percentile: Percentile) -> List<Row> {
 
   var rows = List<Row>()
   for key, summary in @summaries {
-    range = @percentile(key, percentile) else panic("a key is promoted with a reading")
+    invariant every row in rows { 0 <= row.counted + row.max_missed <= @count }
+
+    range = @percentile(key, percentile) else never
     rows.push(Row { key, range, counted: summary.histogram.count, max_missed: summary.max_missed })
   }
 
@@ -284,6 +296,8 @@ pub type Others = not_over | possibly_over(Int)
 
 // Lists the keys whose percentile is over `limit`. One that equals the limit isn't over it.
 pub fn Tracker.over(self, percentile: Percentile, limit: Int) -> Over {
+  claim never panics
+  claim terminates
   claim every row in result.certainly { row.range.low > limit and @is_truthful(row, percentile) }
   claim every row in result.possibly {
     row.range.low <= limit < row.range.high and @is_truthful(row, percentile)
