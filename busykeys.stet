@@ -37,9 +37,16 @@ pub type Tracker {
   bar: Int = 0,
   swept: Size = 0,
 }
+  // It holds no more than its budget paid for, and no method changes those limits.
   claim @summaries.size <= @max_keys
   claim every key, _ in @summaries { key.size <= @max_key_bytes }
   claim every _, summary in @summaries { identical(summary.histogram.buckets, @remainder.buckets) }
+  claim every method {
+    @max_keys == old @max_keys
+      and @max_key_bytes == old @max_key_bytes
+      and @counters() == (old self).counters()
+      and identical(@remainder.buckets, old @remainder.buckets)
+  }
 
   // A key is promoted along with a reading, so it always has a range to report.
   claim every _, summary in @summaries { summary.histogram.count >= 1 }
@@ -94,8 +101,21 @@ pub fn Tracker.new(
   buckets: Buckets,
   max_key_bytes: Size = default_max_key_bytes,
 ) -> Tracker fails BudgetTooSmall {
+  claim fails == (budget_bytes < budget_for(1, buckets, max_key_bytes))
   claim if succeeds {
-    result.history.size == 0 and result.max_key_bytes == max_key_bytes
+    result.history.size == 0
+      and result.max_key_bytes == max_key_bytes
+      and identical(result.remainder.buckets, buckets)
+  }
+
+  // Its keys and their counters fit in the budget, and no more keys would.
+  claim if succeeds {
+    result.max_keys >= 1
+      and budget_for(result.max_keys, buckets, max_key_bytes) <= budget_bytes
+      and result.counters() == result.max_keys * budget.counters_per_key
+      and every keys: Size {
+        keys <= result.max_keys or budget_for(keys, buckets, max_key_bytes) > budget_bytes
+      }
   }
 
   max_keys = budget.keys_for(budget_bytes, buckets, max_key_bytes)
@@ -133,6 +153,7 @@ fn Tracker.with_room(
 
 // Counts one reading of a key. A key that's too long for the budget is refused and not counted.
 pub fn Tracker.add(edit self, key: Str, value: Int) fails KeyTooLong {
+  claim terminates
   claim fails == (key.size > old @max_key_bytes)
   claim if succeeds {
     @history == old @history + [Reading { key, value }]
@@ -364,6 +385,9 @@ proof fn bar_is_low(tracker: Tracker) {
   prove tracker.summaries.values().sum(summary => summary.histogram.count + summary.max_missed)
     >= tracker.summaries.size * tracker.bar
 }
+
+// How many counters the keys without a histogram share.
+pub spec fn Tracker.counters(self) -> Int { @tallies.size() }
 
 // Whether the rows go from the most possible readings to the fewest, with ties in key order.
 pub spec fn is_busiest_first(rows: [Row]) -> Bool {

@@ -163,6 +163,22 @@ test "each refusal says which number was too large or too small" {
     == "budget_bytes is 9, but one key with these buckets needs 2000"
 }
 
+test "a new tracker has the caller's buckets, and as many keys as its budget pays for" {
+  buckets = Buckets.of([3, 70])
+  max_key_bytes = each(0, 64, 300)
+  needed_bytes = budget_for(1, buckets, max_key_bytes)
+  expect Tracker.new(needed_bytes - 1, buckets, max_key_bytes) fails BudgetTooSmall {
+    budget_bytes: needed_bytes - 1,
+    needed_bytes,
+  }
+
+  keys = each(1, 2, 1000)
+  least = budget_for(keys, buckets, max_key_bytes)
+  most = budget_for(keys + 1, buckets, max_key_bytes) - 1
+  tracker = Tracker.new(each(least, most), buckets, max_key_bytes)
+  expect tracker.max_keys == keys and tracker.remainder.buckets.edges.value == [3, 70]
+}
+
 test "a full tracker has asked the heap for no more than its budget" {
   buckets = each(Buckets.of([]), Buckets.growing(1, 60_000))
   max_keys = each(1, 9, 129, 513)

@@ -7,16 +7,19 @@ pub type Tallies { counters: List<Int> } where counters.size >= 1
 
 pub fn Tallies.new(size: Size) -> Tallies {
   require size >= 1
+  claim result.size() == size
   claim every key: Text { result.get(key) == 0 }
 
   Tallies { counters: List.filled(size, 0) }
 }
 
+pub spec fn Tallies.size(self) -> Int { @counters.size }
+
 pub fn Tallies.get(self, key: Str) -> Int { @counters[counter_for(key, @counters.size)] }
 
 // Makes the key's tally at least `tally`.
 pub fn Tallies.raise(edit self, key: Str, tally: Int) {
-  claim @get(key) >= tally
+  claim @get(key) >= tally and @size() == (old self).size()
   claim every other: Text {
     (old self).get(other) <= @get(other) <= max((old self).get(other), tally)
   }
