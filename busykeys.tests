@@ -195,6 +195,36 @@ test "a full tracker has asked the heap for no more than its budget" {
   expect budget_bytes / 4 < used <= budget_bytes
 }
 
+test "a tracker stays within its budget while its keys are replaced again and again" {
+  buckets = each(Buckets.of([]), Buckets.growing(1, 60_000))
+  max_keys = each(1, 2, 9, 33)
+  max_key_bytes = each(4, 64, 20_000)
+  budget_bytes = budget_for(max_keys, buckets, max_key_bytes)
+  var tracker = small_tracker(1)
+  var held =
+    sim.bytes_allocated(() => { tracker = Tracker.new(budget_bytes, buckets, max_key_bytes) })
+
+  // A test can't see memory being freed, so this takes it that a demoted key gives back what a key
+  // takes. Anything else that a call asks for has to fit beside the full tracker.
+  var key_cost = 0
+  for id in 0..max_keys * 20 {
+    key = id.zero_pad(max_key_bytes)
+    while not tracker.summaries.has(key) {
+      asked = sim.bytes_allocated(() => tracker.add(key, id))
+      if id < max_keys {
+        key_cost = asked
+        held += asked
+      } else if tracker.summaries.has(key) {
+        expect held - key_cost + asked <= budget_bytes
+      } else {
+        expect asked == 0
+      }
+    }
+
+    expect sim.bytes_allocated(() => tracker.add(key, id)) == 0
+  }
+}
+
 type Name = a | b | c | d | e | f
 type Value = Int where -5 <= it <= 35
 type Room = Int where 1 <= it <= 4
