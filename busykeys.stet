@@ -202,9 +202,20 @@ fn Tracker.promote(edit self, key: Str, value: Int) {
   spec missed = readings_of(@history, key)
   var summary = Summary.new(@remainder.buckets, @bar, @remainder.extremes(), proof_only(missed))
   summary.add(value)
-  @summaries[key] = summary
+  @summaries.put(copy_with_room(key, @max_key_bytes), summary)
   @count += 1
   @history = proof_only(@history + [Reading { key, value }])
+}
+
+// Every key is kept in a block of the same size, so that any key can reuse a demoted one's. With
+// blocks of many sizes, a few keys that stay would hold on to pages that the others had left.
+fn copy_with_room(key: Str, max_key_bytes: Size) -> Text {
+  claim result == key
+
+  var text = ""
+  text.reserve(max_key_bytes)
+  text.add(key)
+  text
 }
 
 // Makes room for a key that's passing the bar, and returns true. If every place has a key that has
