@@ -13,6 +13,7 @@ pub type Buckets { pub readonly edges: Frozen<List<Int>> }
 pub fn Buckets.of(edges: [Int]) -> Buckets {
   var rising = edges.sorted()
   rising.dedup()
+  rising.shrink_to_fit()  // A budget only pays for the edges that are left.
   Buckets { edges: Frozen.of(rising) }
 }
 

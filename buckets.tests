@@ -1,3 +1,5 @@
+import sim
+
 test "an edge is the largest value of its bucket" {
   buckets = Buckets.of([10, 20])
   expect buckets.count() == 3
@@ -9,6 +11,14 @@ test "edges may be unsorted, repeated or missing" {
   expect Buckets.of([20, -5, 20, 10]).edges.value == [-5, 10, 20]
   expect Buckets.of([]).find(7) == 0
   expect Buckets.of([10, 20]).with_edge(15).with_edge(10).edges.value == [10, 15, 20]
+}
+
+test "repeated edges leave no spare room, which a tracker would keep and its budget not count" {
+  var edges = Buckets.of(List.filled_by(1000, at => at % 8)).edges
+
+  // A list with no spare room has to allocate in order to grow.
+  for_the_edit = sim.bytes_allocated(() => edges.edit_value(list => list.reserve(0)))
+  expect sim.bytes_allocated(() => edges.edit_value(list => list.reserve(1))) > for_the_edit
 }
 
 test "growing buckets start at `from` and end at `to`" {
