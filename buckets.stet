@@ -11,6 +11,11 @@ pub type Buckets { pub readonly edges: Frozen<List<Int>> }
 
 // Makes buckets with these edges, which may be in any order and may repeat.
 pub fn Buckets.of(edges: [Int]) -> Buckets {
+  claim every edge: Int { result.edges.has(edge) == edges.has(edge) }
+  claim if edges.strictly_sorted((a, b) => a < b) { result.edges.value == edges } by {
+    same_members_sorted(result.edges.value, edges, (a, b) => a < b)
+  }
+
   var rising = edges.sorted()
   rising.dedup()
   rising.shrink_to_fit()  // A budget only pays for the edges that are left.
@@ -21,9 +26,17 @@ pub fn Buckets.of(edges: [Int]) -> Buckets {
 // `percent` above the smallest. Values outside that span are counted too, but less exactly.
 pub fn Buckets.growing(from: Int, to: Int, percent: Int = 10) -> Buckets {
   require 0 <= from <= to, percent >= 0
+  claim result.edges.first() == from - 1 and result.edges.last() == to
+  claim grow_by_at_most(result.edges.value, percent)
 
   var edges: List<Int> = [from - 1], edge = from - 1
   while edge < to {
+    invariant edges.first() == from - 1 and edges.last() == edge and -1 <= edge <= to
+    invariant every j in 0..edges.size {
+      every i in 0..j { edges[i] < edges[j] }
+    }
+
+    invariant grow_by_at_most(edges, percent)
     decreases i128(to) - edge
 
     smallest = i128(edge) + 1
@@ -34,9 +47,20 @@ pub fn Buckets.growing(from: Int, to: Int, percent: Int = 10) -> Buckets {
   Buckets.of(edges)
 }
 
+// Whether each edge is at most `percent` above the smallest value of its bucket.
+pub spec fn grow_by_at_most(edges: [Int], percent: Int) -> Bool {
+  every at in 1..edges.size { edges[at] * 100 <= (edges[at - 1] + 1) * (100 + percent) }
+}
+
 // Returns these buckets with one more edge. Give it a limit that you'll ask about, so that no
 // bucket has values on both sides of that limit.
-pub fn Buckets.with_edge(self, edge: Int) -> Buckets { Buckets.of(@edges.value + [edge]) }
+pub fn Buckets.with_edge(self, edge: Int) -> Buckets {
+  claim every other: Int {
+    result.edges.has(other) == (other == edge or @edges.has(other))
+  }
+
+  Buckets.of(@edges.value + [edge])
+}
 
 pub fn Buckets.count(self) -> Int { @edges.size + 1 }
 
