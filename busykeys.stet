@@ -274,6 +274,7 @@ pub fn Tracker.percentile(self, key: Str, percentile: Percentile) -> Range? {
   }
 
   claim if @summaries.get(key) is some(summary) { result == summary.percentile(percentile) }
+  claim if not @summaries.has(key) { result is none or result == @remainder.extremes() }
 
   if @summaries.get(key) is some(summary) {
     prove summary.readings() == readings_of(@history, key)
@@ -336,6 +337,10 @@ pub fn Tracker.over(self, percentile: Percentile, limit: Int) -> Over {
   }
 
   claim every row in result.certainly + result.possibly { @busiest(percentile).has(row) }
+  claim every row in @busiest(percentile) {
+    row.range.high <= limit or result.certainly.has(row) or result.possibly.has(row)
+  }
+
   claim is_busiest_first(result.certainly) and is_busiest_first(result.possibly)
 
   // No key is accused wrongly.
