@@ -126,6 +126,26 @@ test "with one key left out, the number in `others` is exactly its readings" {
   expect tracker.over(99, limit: 20).others == :possibly_over(most)
 }
 
+test "keys are compared byte for byte" {
+  keys = ["a", "A", "a ", " a", "a\u{0}", "\u{e9}", "e\u{301}", ""]
+  var tracker = small_tracker(keys.size)
+  for at, key in keys { tracker.add(key, at) }
+  for at, key in keys {
+    expect tracker.percentile(key, 50) == Range { low: at, high: at }
+  }
+}
+
+test "the ends of Int can be counted, missed and used as limits" {
+  (least, most) = (Int.min_value(), Int.max_value())
+  var tracker = small_tracker(1)
+  tracker.add("gone", least)
+  tracker.add_times(2, "late", most)
+  late = Row { key: "late", range: Range { low: least, high: most }, counted: 1, max_missed: 1 }
+  expect tracker.over(50, least)
+    == Over { certainly: [], possibly: [late], others: :possibly_over(1) }
+  expect tracker.over(50, most) == Over { certainly: [], possibly: [], others: :not_over }
+}
+
 test "a key that's too long is refused, and changes nothing" {
   var tracker = Tracker.new(10_000, Buckets.of([]), max_key_bytes: 4)
   tracker.add("four", 1)
@@ -278,6 +298,55 @@ test "busy keys have histograms, and none missed more than is recorded" (
         expect total * max_keys <= tracker.count
       }
     }
+  }
+}
+
+test "when no tally is shared, keys come and go as their exact counts say" (
+  max_keys: Room,
+  bursts: List<Burst>,
+) {
+  var tracker = small_tracker(max_keys, counters: 1000)
+
+  // The model has each key's total, the values in each histogram, and those in the remainder.
+  var totals = Map<Text, Int>(), own = Map<Text, List<Int>>(), rest = List<Int>()
+  for reading in readings_in(bursts) {
+    key = reading.key
+    tracker.add(key, reading.value)
+    totals.increment(key)
+
+    fewest = own.map((other, _) => totals[other]).min() else 0
+    if own.has(key) or own.size < max_keys {
+      own.get_or_insert(key, []).push(reading.value)
+    } else if totals[key] > fewest {
+      // The tracker may choose among keys that tie for the fewest.
+      gone = try own.keys().first_where(other => not tracker.summaries.has(other))
+      expect totals[gone] == fewest
+      rest.append(try own.swap_remove(gone))
+      own[key] = [reading.value]
+      expect tracker.summaries[key].missed_within == span_of(rest)
+    } else {
+      rest.push(reading.value)
+    }
+
+    ranked = own.keys().sorted().sorted_by(other => -totals[other])
+    expect tracker.busiest(50).map(row => (row.key, row.counted, row.max_missed))
+      == ranked.map(other => (other, own[other].size, totals[other] - own[other].size))
+
+    expect tracker.remainder.extremes() == span_of(rest)
+    most = totals.filter((other, _) => not own.has(other)).values().max() else 0
+    expect tracker.over(50, limit: 20).others
+      == if rest.any(value => value > 20) { :possibly_over(most) } else { :not_over }
+  }
+}
+
+fn span_of(values: [Int]) -> Range? { Range { low: try values.min(), high: try values.max() } }
+
+test "the same readings give the same answers" (max_keys: Room, bursts: List<Burst>) {
+  var first = small_tracker(max_keys), second = small_tracker(max_keys)
+  for reading in readings_in(bursts) {
+    first.add(reading.key, reading.value)
+    second.add(reading.key, reading.value)
+    expect first.busiest(50) == second.busiest(50) and first.over(90, 20) == second.over(90, 20)
   }
 }
 
