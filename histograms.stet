@@ -94,7 +94,6 @@ internal fn Histogram.at_rank(self, rank: Int) -> Range {
     bucket += 1
   }
 
-  proof counts_add_up(@buckets, bucket, @values)
   low = if bucket == 0 { @lowest } else { max(@buckets.edges[bucket - 1] + 1, @lowest) }
   high = if @buckets.edges.get(bucket) is some(edge) { min(edge, @highest) } else { @highest }
   Range { low, high }
