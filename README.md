@@ -53,24 +53,36 @@ A percentile runs from 0 to 100, with up to four decimal places. It means the sm
 ## What to expect
 - **Ranges narrow as a key stays busy.** The top of a p99 range stays as high as the missed readings could have been until the key has about 100 counted readings for each missed one. The bottom rises much sooner, so a slow key is soon `certainly` over, while a fast one that was promoted late is `possibly` over for a while. A larger budget means fewer missed readings.
 - **Nothing ages.** Answers cover every reading since the tracker was made. For "the last hour", make a new tracker each hour.
-- **The budget covers the tracker,** including its keys, but not the rows that it returns. Part of it is allocated at once, so it has to be memory that you really have.
+- **The budget covers the tracker,** including its keys, but not the rows that it returns. Each key takes `max_key_bytes`, however short it is. Part of the budget is allocated at once, so it has to be memory that you really have.
 - **Adding is quick.** It took about 50 ns with a budget of 1 MB, and 200 ns with 100 MB. Now and then one call looks through all the tracked keys, which averages out to a step or two per reading.
 
 ## What's proved
 For any sequence of readings:
-- The histograms and the remainder together count every reading exactly once, in total and in each bucket.
+- The histograms and the remainder together count every reading exactly once, in total and in each bucket. A key is refused only if it's too long, and then nothing changes.
 - A key's true percentile lies in its reported range, whatever its missed readings were. That includes keys without a histogram.
-- A key is listed as certainly over a limit only when its whole range is, and so its true percentile is too.
-- A key whose true percentile is over the limit is listed as certainly or possibly over, if it has a histogram. If it has none, `others` says that such keys may be over, with a number of readings that's at least that key's.
+- If a key with a histogram has a `max_missed` of 0, its range lies within one bucket.
 - A row's key has had at least `counted` readings, and at most `max_missed` more.
 - A key with more than one in `max_keys` of the readings has a histogram, and no `max_missed` is above that share.
-- There are never more than `max_keys` histograms besides the remainder, and a refused key changes nothing.
-- If a key with a histogram has a `max_missed` of 0, its range lies within one bucket.
+- A key with a histogram is listed as certainly over a limit exactly when its whole range is over, and so its true percentile is too. It's listed as possibly over exactly when only part of its range is.
+- A key whose true percentile is over the limit is in one of those lists, if it has a histogram. If it has none, `others` says that such keys may be over, with a number of readings that's at least that key's.
+- `others` says so only if the remainder has a value over the limit. Its number is at most one in `max_keys` of the readings, and no more than any row's `counted + max_missed`.
+- The rows of `busiest`, and of both lists of `over`, go from the highest `counted + max_missed` to the lowest, with ties in key order and no key twice.
+- No key's histogram is empty, and a tracker's `percentile`, `busiest` and `over` always end and never panic.
 
-The proofs are about calls that return. Overflow is checked at run time, and panics: it takes 2^63 readings, or a budget or key length far beyond any machine's memory. `Buckets.growing` panics unless `0 <= from <= to` and `percent >= 0`.
+For any budget and buckets:
+- A tracker has room for as many keys as `budget_for` says its budget pays for, and is refused only if that's none. It never has more histograms, longer keys or more tallies than were paid for, and every histogram has the caller's buckets. That `budget_for` covers their real size is only tested.
+- `Buckets.of` and `with_edge` give exactly the edges that were asked for. Growing buckets run from `from` to `to`, and none is more than `percent` wide.
+
+Where the proofs stop:
+- For calls other than those three queries, they cover the calls that return. Overflow is checked at run time, and panics: it takes 2^63 readings, or a budget or key length far beyond any machine's memory. `Buckets.growing` checks that `0 <= from <= to` and `percent >= 0`, and panics if not.
+- They assume that Stet's libraries work as documented, and that memory doesn't run out.
 
 ## What's only tested
-- That the tracker's real memory is within its budget. The sizes of its parts were measured on a 64-bit native build, and [test/million.stet](test/million.stet) checks the peak over ten million readings from a million keys.
-- That missed readings widen a range no more than they have to.
-- The order of the rows, and the widths of growing buckets.
-- That a key with a histogram has at least one reading in it. `busiest` and `over` check this on every call.
+- That the tracker's real memory is within its budget. The sizes of its parts were measured on a 64-bit native build, and a new toolchain could shift them.
+  - The tests count the bytes that a tracker asks the heap for, as it fills and as its keys are replaced.
+  - [test/layouts.stet](test/layouts.stet) checks the process's peak for twelve layouts of 10 to 22 MB, while their keys are replaced many times over. [test/million.stet](test/million.stet) checks it over ten million readings from a million keys.
+  - The peak isn't measured for smaller budgets, where the allocator's own pages would blur it.
+- That missed readings widen a range no more than they have to, and that the remainder's span is no wider than its readings.
+- Exactly when a key is promoted, and which key is demoted for it.
+- That the same readings give the same answers.
+- The defaults of 64 bytes and 10 percent, and the answers in the example above.
