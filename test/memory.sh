@@ -1,6 +1,24 @@
 #!/bin/sh
-# Measures trackers in an optimized build, whose allocator isn't that of a script's own build.
+# Measures trackers in optimized builds. A program gets one allocator if it runs tasks and another
+# if it doesn't, and they round differently, so every layout is measured with both.
 set -eu
 
-stet build test/memory/fine_buckets.stet -o tmp/fine_buckets
-tmp/fine_buckets
+for program in fine_buckets plain with_tasks; do
+  stet build "test/memory/$program.stet" -o "tmp/$program"
+done
+
+measure_layouts() {
+  status=0
+  count=$("tmp/$1")
+  for at in $(seq 0 $((count - 1))); do
+    report=$("tmp/$1" "$at") || { echo "FAILED in $1: $report"; status=1; }
+  done
+  return "$status"
+}
+
+failed=0
+measure_layouts with_tasks &
+measure_layouts plain || failed=1
+wait $! || failed=1
+tmp/fine_buckets || failed=1
+exit "$failed"
