@@ -80,8 +80,8 @@ Where the proofs stop:
 ## What's only tested
 - That the tracker's real memory is within its budget. The sizes of its parts were measured on a 64-bit native build, and a new toolchain could shift them.
   - The tests count the bytes that a tracker asks the heap for, as it fills and as its keys are replaced.
-  - [test/layouts.stet](test/layouts.stet) checks the process's peak for twelve layouts of 10 to 22 MB, while their keys are replaced many times over. [test/million.stet](test/million.stet) checks it over ten million readings from a million keys.
-  - The peak isn't measured for smaller budgets, where the allocator's own pages would blur it.
+  - [test/memory.sh](test/memory.sh) checks the process's peak for about 200 layouts while their keys are replaced, in programs with tasks and without. Small trackers are measured many at a time, since the allocator's own pages would blur just one.
+  - [test/million.stet](test/million.stet) checks it over ten million readings from a million keys.
 - That missed readings widen a range no more than they have to, and that the remainder's span is no wider than its readings.
 - Exactly when a key is promoted, and which key is demoted for it.
 - That the same readings give the same answers.

@@ -52,5 +52,9 @@ fn bytes_per_key(buckets: Buckets, max_key_bytes: Size) -> Int {
     + block_bytes(entry_bytes + counters_per_key * int_bytes)
 }
 
-// The allocator rounds a block up, by as much as a quarter, or to a multiple of 16.
-fn block_bytes(size: Int) -> Int { size + size / 4 + 16 }
+// An allocator rounds a block up, by as much as a quarter, or to a multiple of 16. The one in a
+// program without tasks has only two sizes between 1 KB and 2 KB, and adds up to 730 bytes there.
+fn block_bytes(size: Int) -> Int {
+  rounding = if size <= 1024 { size / 4 } else { max(size / 4, 800) }
+  size + rounding + 16
+}
