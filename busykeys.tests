@@ -245,6 +245,20 @@ test "a tracker stays within its budget while its keys are replaced again and ag
   }
 }
 
+test "a full tracker stays within its budget while `over` finds that no key is slow" {
+  (buckets, max_keys, max_key_bytes) = (Buckets.of([100, 500]), 100, 1000)
+  keys = List.filled_by(max_keys, id => id.zero_pad(max_key_bytes))
+  budget_bytes = budget_for(max_keys, buckets, max_key_bytes)
+
+  used = sim.bytes_allocated(() => {
+    var tracker = Tracker.new(budget_bytes, buckets, max_key_bytes)
+    for key in keys { tracker.add(key, 1) }
+    expect tracker.over(99, limit: 500) == Over { certainly: [], possibly: [], others: :not_over }
+  })
+
+  expect used <= budget_bytes
+}
+
 type Name = a | b | c | d | e | f
 type Value = Int where -5 <= it <= 35
 type Room = Int where 1 <= it <= 4
