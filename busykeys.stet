@@ -266,6 +266,7 @@ fn Tracker.demote(edit self, position: Size) {
 // that was never seen, since the two can't always be told apart.
 pub fn Tracker.percentile(self, key: Str, percentile: Percentile) -> Range? {
   claim never panics
+  claim never allocates
   claim terminates
   claim every truth: Int {
     if @is_true_percentile(key, percentile, truth) {

@@ -364,6 +364,28 @@ test "the same readings give the same answers" (max_keys: Room, bursts: List<Bur
   }
 }
 
+test "a query takes memory only for the rows that it returns" (bursts: List<Burst>, limit: Value) {
+  // Keys are long, so that one more copy of any key is more than the lists could account for.
+  (key_bytes, list_bytes_per_row) = (10_000, 500)
+  row_bytes = key_bytes + list_bytes_per_row
+  var tracker = Tracker.with_room(4, 3, Buckets.of([0, 10, 20, 30]), key_bytes)
+  keys = Map.of(Name.all, name => (name, name.name.repeat(key_bytes)))
+  for burst in bursts {
+    for value in burst.values { tracker.add(keys[burst.name], value) }
+  }
+
+  var rows = 0
+  for_busiest = sim.bytes_allocated(() => { rows = tracker.busiest(50).size })
+  expect for_busiest <= rows * row_bytes
+
+  for_over = sim.bytes_allocated(() => {
+    over = tracker.over(50, limit)
+    rows = over.certainly.size + over.possibly.size
+  })
+
+  expect for_over <= rows * row_bytes
+}
+
 test "every key's true percentile is in its range" (
   max_keys: Room,
   counters: Room,
