@@ -308,11 +308,42 @@ pub fn Tracker.busiest(self, percentile: Percentile) -> List<Row> {
 
   claim is_busiest_first(result)
 
+  @rows_where(percentile, _ => true)
+}
+
+// Returns the rows whose range is wanted, busiest first. A row has a copy of its key, so no others
+// are made.
+fn Tracker.rows_where(
+  self,
+  percentile: Percentile,
+  is_wanted: pure fn(Range) -> Bool,
+) -> List<Row> {
+  claim every row in result {
+    @summaries.get(row.key) is some(summary)
+      and row.counted == summary.histogram.count
+      and row.max_missed == summary.max_missed
+      and row.range == @percentile(row.key, percentile)
+      and is_wanted(row.range)
+  }
+
+  claim every key, _ in @summaries {
+    if @percentile(key, percentile) is some(range) and is_wanted(range) {
+      any row in result { row.key == key }
+    }
+  }
+
+  claim is_busiest_first(result)
+
   var rows = List<Row>()
   for key, summary in @summaries {
     invariant every row in rows { 0 <= row.counted + row.max_missed <= @count }
+    invariant every row in rows { not _rest.has(row.key) }
+    invariant every j in 0..rows.size {
+      every i in 0..j { rows[i].key != rows[j].key }
+    }
 
     range = @percentile(key, percentile) else never
+    if not is_wanted(range) { continue }
     rows.push(Row { key, range, counted: summary.histogram.count, max_missed: summary.max_missed })
   }
 
@@ -373,11 +404,10 @@ pub fn Tracker.over(self, percentile: Percentile, limit: Int) -> Over {
   }
 
   proof bar_is_low(self)
-  rows = @busiest(percentile)
   has_slow_reading = @remainder.extremes() is some(range) and range.high > limit
   Over {
-    certainly: rows.filter(row => row.range.verdict(limit) == :certainly_over),
-    possibly: rows.filter(row => row.range.verdict(limit) == :possibly_over),
+    certainly: @rows_where(percentile, range => range.verdict(limit) == :certainly_over),
+    possibly: @rows_where(percentile, range => range.verdict(limit) == :possibly_over),
     others: if has_slow_reading { :possibly_over(@bar) } else { :not_over },
   }
 }
