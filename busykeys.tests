@@ -153,6 +153,15 @@ test "a key that's too long is refused, and changes nothing" {
   expect tracker.count == 1 and tracker.summaries.size == 1 and tracker.remainder.count == 0
 }
 
+test "a key that's too long has no range, even when every tally is in use" {
+  var tracker = small_tracker(1, counters: 1)
+  tracker.add("a", 5)
+  tracker.add("b", 7)
+  too_long = "k".repeat(17)
+  expect tracker.add(too_long, 5000) fails KeyTooLong { .. }
+  expect tracker.percentile(too_long, 99) is none
+}
+
 test "keys may have 64 bytes by default, in a tracker and in its budget" {
   buckets = Buckets.of([])
   expect budget_for(100, buckets) == budget_for(100, buckets, max_key_bytes: 64)
