@@ -277,6 +277,11 @@ pub fn Tracker.percentile(self, key: Str, percentile: Percentile) -> Range? {
   claim if @summaries.get(key) is some(summary) { result == summary.percentile(percentile) }
   claim if not @summaries.has(key) { result is none or result == @remainder.extremes() }
 
+  // A key with no readings only gets a range if it could be one of those in the remainder.
+  claim if readings_of(@history, key).size == 0 and result is not none {
+    @remainder.count > 0 and key.size <= @max_key_bytes
+  }
+
   if @summaries.get(key) is some(summary) {
     prove summary.readings() == readings_of(@history, key)
     return summary.percentile(percentile)
