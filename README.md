@@ -60,6 +60,7 @@ A percentile runs from 0 to 100, with up to four decimal places. It means the sm
 For any sequence of readings:
 - The histograms and the remainder together count every reading exactly once, in total and in each bucket. A key is refused only if it's too long, and then nothing changes.
 - A key's true percentile lies in its reported range, whatever its missed readings were. That includes keys without a histogram.
+- A key that's too long gets no range. Nor does any other key without readings, while the remainder is empty.
 - If a key with a histogram has a `max_missed` of 0, its range lies within one bucket.
 - A row's key has had at least `counted` readings, and at most `max_missed` more.
 - A key with more than one in `max_keys` of the readings has a histogram, and no `max_missed` is above that share.

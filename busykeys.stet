@@ -40,6 +40,9 @@ pub type Tracker {
   // It holds no more than its budget paid for, and no method changes those limits.
   claim @summaries.size <= @max_keys
   claim every key, _ in @summaries { key.size <= @max_key_bytes }
+  claim every key: Text {
+    key.size <= @max_key_bytes or readings_of(@history, key).size == 0
+  }
   claim every _, summary in @summaries { identical(summary.histogram.buckets, @remainder.buckets) }
   claim every method {
     @max_keys == old @max_keys
@@ -186,6 +189,7 @@ fn Tracker.add_to_summary(edit self, position: Size, value: Int) {
 
 fn Tracker.add_to_remainder(edit self, key: Str, value: Int, tally: Int) {
   proved require not @summaries.has(key) and tally == @tallies.get(key) and tally < @bar
+  proved require key.size <= @max_key_bytes
 
   @tallies.raise(key, tally + 1)
   @remainder.add(value)
@@ -287,7 +291,7 @@ pub fn Tracker.percentile(self, key: Str, percentile: Percentile) -> Range? {
     return summary.percentile(percentile)
   }
 
-  if @tallies.get(key) == 0 { none } else { @remainder.extremes() }
+  if key.size > @max_key_bytes or @tallies.get(key) == 0 { none } else { @remainder.extremes() }
 }
 
 // A key that has a histogram, with the range of one of its percentiles. It has had `counted`
@@ -408,11 +412,31 @@ pub fn Tracker.over(self, percentile: Percentile, limit: Int) -> Over {
       and every _, summary in @summaries { most <= summary.histogram.count + summary.max_missed }
   }
 
+  certainly = @rows_where(percentile, range => range.verdict(limit) == :certainly_over)
+  possibly = @rows_where(percentile, range => range.verdict(limit) == :possibly_over)
+  prove every key: Text {
+    every truth: Int {
+      if @summaries.has(key) and @is_true_percentile(key, percentile, truth) and truth > limit {
+        @percentile(key, percentile) is some(range)
+          and range.high > limit
+          and ((any row in certainly { row.key == key }) or any row in possibly { row.key == key })
+      }
+    }
+  }
+
   proof bar_is_low(self)
   has_slow_reading = @remainder.extremes() is some(range) and range.high > limit
+  prove every key: Text {
+    every truth: Int {
+      if not @summaries.has(key) and @is_true_percentile(key, percentile, truth) and truth > limit {
+        @percentile(key, percentile) is some(span) and span.high > limit and has_slow_reading
+      }
+    }
+  }
+
   Over {
-    certainly: @rows_where(percentile, range => range.verdict(limit) == :certainly_over),
-    possibly: @rows_where(percentile, range => range.verdict(limit) == :possibly_over),
+    certainly,
+    possibly,
     others: if has_slow_reading { :possibly_over(@bar) } else { :not_over },
   }
 }
