@@ -3,7 +3,7 @@
 # if it doesn't, and they round differently, so every layout is measured with both.
 set -eu
 
-for program in fine_buckets plain with_tasks; do
+for program in copied fine_buckets plain with_tasks; do
   stet build "test/memory/$program.stet" -o "tmp/$program"
 done
 
@@ -20,5 +20,6 @@ failed=0
 measure_layouts with_tasks &
 measure_layouts plain || failed=1
 wait $! || failed=1
+tmp/copied || failed=1
 tmp/fine_buckets || failed=1
 exit "$failed"
