@@ -26,7 +26,10 @@ pub const default_max_key_bytes = 64
 //
 // The keys before position `swept` are known to be above the bar, so each key is looked at once for
 // each height of the bar. `history` is every reading, which only the proofs can see.
-pub type Tracker {
+//
+// It's unique because a plain copy would drop the spare room in its keys and its map, and could then
+// outgrow the budget.
+pub unique type Tracker {
   pub readonly max_keys: Size,
   pub readonly max_key_bytes: Size,
   pub readonly summaries: Map<Text, Summary>,
