@@ -46,6 +46,7 @@ acme is slow: 962 to 1000 ms
 | `tracker.percentile(key, percentile)` | Returns a `Range { low, high }`, or none if the key certainly has no readings. A key without a histogram gets the remainder's whole span. |
 | `tracker.busiest(percentile)` | Returns a `Row { key, range, counted, max_missed }` for each key that has a histogram, busiest first. |
 | `tracker.over(percentile, limit)` | Returns the rows that are `certainly` and `possibly` over the limit. `others` says whether keys without a histogram may be over too, and the most readings that any of those has. |
+| `tracker.duplicate()` | Returns a separate tracker in the same state, such as a snapshot to report from. It takes as much memory again. A tracker can't be copied in any other way. |
 | `tracker.count`, `tracker.summaries`, `tracker.remainder` | Give the number of readings, each busy key's `histogram` and `max_missed`, and the shared histogram. A histogram has `count`, `counts`, `extremes()` and `percentile(percentile)`. |
 
 A percentile runs from 0 to 100, with up to four decimal places. It means the smallest reading that at least that share of the key's readings are at or below. A value that equals the limit isn't over it.
@@ -69,6 +70,7 @@ For any sequence of readings:
 - `others` says so only if the remainder has a value over the limit. Its number is at most one in `max_keys` of the readings, and no more than any row's `counted + max_missed`.
 - The rows of `busiest`, and of both lists of `over`, go from the highest `counted + max_missed` to the lowest, with ties in key order and no key twice.
 - No key's histogram is empty, and a tracker's `percentile`, `busiest` and `over` always end and never panic.
+- A duplicate has the same histograms and limits as its original, and all of these rules hold of it too.
 
 For any budget and buckets:
 - A tracker has room for as many keys as `budget_for` says its budget pays for, and is refused only if that's none. It never has more histograms, longer keys or more tallies than were paid for, and every histogram has the caller's buckets. That `budget_for` covers their real size is only tested.

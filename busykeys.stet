@@ -27,8 +27,8 @@ pub const default_max_key_bytes = 64
 // The keys before position `swept` are known to be above the bar, so each key is looked at once for
 // each height of the bar. `history` is every reading, which only the proofs can see.
 //
-// It's unique because a plain copy would drop the spare room in its keys and its map, and could then
-// outgrow the budget.
+// It's unique because a plain copy would drop the spare room in its keys and its map, and could
+// then outgrow the budget. `duplicate` keeps that room.
 pub unique type Tracker {
   pub readonly max_keys: Size,
   pub readonly max_key_bytes: Size,
@@ -154,6 +154,36 @@ fn Tracker.with_room(
     summaries,
     remainder: Histogram.new(buckets),
     tallies: Tallies.new(counters),
+  }
+}
+
+// Returns a separate tracker in the same state, which takes as much memory again.
+pub fn Tracker.duplicate(self) -> Tracker {
+  claim result.history == @history and identical(result.remainder, @remainder)
+  claim identical(result.summaries.entry_list(), @summaries.entry_list())
+  claim result.max_keys == @max_keys
+    and result.max_key_bytes == @max_key_bytes
+    and result.counters() == @counters()
+
+  var summaries = Map<Text, Summary>()
+  summaries.reserve(@max_keys)
+  for position in 0..@summaries.size {
+    invariant identical(summaries.entry_list(), @summaries.entry_list()[..position])
+
+    key = copy_with_room(@summaries.key_at(position), @max_key_bytes)
+    summaries.put(key, @summaries.value_at(position))
+  }
+
+  Tracker {
+    max_keys: @max_keys,
+    max_key_bytes: @max_key_bytes,
+    summaries,
+    remainder: @remainder,
+    count: @count,
+    history: @history,
+    tallies: @tallies,
+    bar: @bar,
+    swept: @swept,
   }
 }
 

@@ -373,6 +373,23 @@ test "the same readings give the same answers" (max_keys: Room, bursts: List<Bur
   }
 }
 
+test "a duplicate carries on as its original would, and leaves the original alone" (
+  max_keys: Room,
+  earlier: List<Burst>,
+  later: List<Burst>,
+) {
+  var original = small_tracker(max_keys)
+  for reading in readings_in(earlier) { original.add(reading.key, reading.value) }
+  rows_before = original.busiest(50)
+
+  var second = original.duplicate()
+  for reading in readings_in(later) { second.add(reading.key, reading.value) }
+  expect original.busiest(50) == rows_before
+
+  for reading in readings_in(later) { original.add(reading.key, reading.value) }
+  expect second.busiest(50) == original.busiest(50) and second.over(90, 20) == original.over(90, 20)
+}
+
 test "a query takes memory only for the rows that it returns" (bursts: List<Burst>, limit: Value) {
   // Keys are long, so that one more copy of any key is more than the lists could account for.
   (key_bytes, list_bytes_per_row) = (10_000, 500)

@@ -31,7 +31,7 @@ fn main() -> u8 {
   promote_all(edit original, 0, max_keys)
 
   before = peak_bytes()
-  var second = copy original
+  var second = original.duplicate()
   promote_all(edit second, max_keys, 3 * max_keys)
   used = peak_bytes() - before
 
