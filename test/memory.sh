@@ -4,7 +4,7 @@
 set -eu
 
 for program in copied fine_buckets plain with_tasks; do
-  stet build "test/memory/$program.stet" -o "tmp/$program"
+  stet build "measure/$program.stet" -o "tmp/$program"
 done
 
 measure_layouts() {

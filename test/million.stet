@@ -3,7 +3,7 @@
 
 import busykeys { Buckets, Percentile, Tracker }
 import random
-import unix { Process }
+import ../measure/peak { peak_bytes }
 
 const customers = 1_000_000
 const readings = 10_000_000
@@ -24,11 +24,6 @@ fn replay<E>(visit: fn(Size, Int) fails E) fails E {
 
 // Every key is as long as the default allows, which takes the most memory.
 fn key_of(id: Size) -> Text { id.zero_pad(64) }
-
-fn peak_bytes() -> Int {
-  :ok(_, _, peak) = Process.resource_usage() else panic("the peak memory can't be read")
-  peak
-}
 
 fn ensure(is_true: Bool, what: Str) {
   if not is_true { panic("not true: {what}") }

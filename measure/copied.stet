@@ -1,7 +1,7 @@
 // Measures the copy of a full tracker, while most of the keys that it began with are replaced.
 
 import busykeys { Buckets, Tracker, budget_for }
-import unix { Process }
+import ./peak { peak_bytes }
 
 const max_keys = 16_385
 const max_key_bytes = 1000
@@ -17,11 +17,6 @@ fn promote_all(edit tracker: Tracker, first_id: Int, end_id: Int) {
       for _ in 0..20 { tracker.add(key, id) }
     }
   }
-}
-
-fn peak_bytes() -> Int {
-  :ok(_, _, peak) = Process.resource_usage() else panic("the peak memory can't be read")
-  peak
 }
 
 fn main() -> u8 {

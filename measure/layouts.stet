@@ -1,8 +1,8 @@
 // Measures the peak memory of trackers of many layouts, while their keys are replaced. A process
-// has only one peak, so ../memory.sh runs this once for each layout.
+// has only one peak, so test/memory.sh runs this once for each layout.
 
 import busykeys { Buckets, Tracker, budget_for }
-import unix { Process }
+import ./peak { peak_bytes }
 
 data Layout {
   max_keys: Size,
@@ -82,11 +82,6 @@ fn churn(edit tracker: Tracker, layout: Layout, edit key: Text, padding: Str) {
 
     if layout.keys_shrink { key_bytes = max(8, key_bytes * 6 / 7) }
   }
-}
-
-fn peak_bytes() -> Int {
-  :ok(_, _, peak) = Process.resource_usage() else panic("the peak memory can't be read")
-  peak
 }
 
 fn is_within_budget(layout: Layout) -> Bool {

@@ -2,15 +2,10 @@
 // little to see in a process's peak, so this fills a hundred of them.
 
 import busykeys { Buckets, Tracker }
-import unix { Process }
+import ./peak { peak_bytes }
 
 const budget_bytes = 1_000_000
 const tracker_count = 100
-
-fn peak_bytes() -> Int {
-  :ok(_, _, peak) = Process.resource_usage() else panic("the peak memory can't be read")
-  peak
-}
 
 fn main() -> u8 {
   before = peak_bytes()
