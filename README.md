@@ -47,12 +47,13 @@ acme is slow: 962 to 1000 ms
 | `tracker.busiest(percentile)` | Returns a `Row { key, range, counted, max_missed }` for each key that has a histogram, busiest first. |
 | `tracker.over(percentile, limit)` | Returns the rows that are `certainly` and `possibly` over the limit. `others` says whether keys without a histogram may be over too, and the most readings that any of those has. |
 | `tracker.duplicate()` | Returns a separate tracker in the same state, such as a snapshot to report from. It takes as much memory again. A tracker can't be copied in any other way. |
-| `tracker.count`, `tracker.summaries`, `tracker.remainder` | Give the number of readings, each busy key's `histogram` and `max_missed`, and the shared histogram. A histogram has `count`, `counts`, `extremes()` and `percentile(percentile)`. |
+| `tracker.count`, `tracker.summaries`, `tracker.remainder` | Give the number of readings, each busy key's `histogram` and `max_missed`, and the shared histogram. A histogram has `count`, `counts`, `extremes()` and `percentile(percentile)`, which all leave out a key's missed readings. |
 
 A percentile runs from 0 to 100, with up to four decimal places. It means the smallest reading that at least that share of the key's readings are at or below. A value that equals the limit isn't over it.
 
 ## What to expect
 - **Ranges narrow as a key stays busy.** The top of a p99 range stays as high as the missed readings could have been until the key has about 100 counted readings for each missed one. The bottom rises much sooner, so a slow key is soon `certainly` over, while a fast one that was promoted late is `possibly` over for a while. A larger budget means fewer missed readings.
+- **One outlier can make many keys `possibly` over.** A key's missed readings are only known to lie between the smallest and the largest in the remainder, so any number of them are taken to be as slow as the slowest.
 - **Nothing ages.** Answers cover every reading since the tracker was made. For "the last hour", make a new tracker each hour.
 - **The budget covers the tracker,** including its keys, but not the rows that it returns. Each key takes `max_key_bytes`, however short it is. Part of the budget is allocated at once, so it has to be memory that you really have.
 - **Adding is quick.** It took about 50 ns with a budget of 1 MB, and 200 ns with 100 MB. Now and then one call looks through all the tracked keys, which averages out to a step or two per reading.
@@ -78,6 +79,7 @@ For any budget and buckets:
 
 Where the proofs stop:
 - For calls other than those three queries, they cover the calls that return. Overflow is checked at run time, and panics: it takes 2^63 readings, or a budget or key length far beyond any machine's memory. `Buckets.growing` checks that `0 <= from <= to` and `percent >= 0`, and panics if not.
+- A budget that's more than the machine can give ends the program with an out-of-memory error, and not with a failure that you can catch.
 - They assume that Stet's libraries work as documented, and that memory doesn't run out.
 
 ## What's only tested
@@ -85,7 +87,9 @@ Where the proofs stop:
   - The tests count the bytes that a tracker asks the heap for, as it fills and as its keys are replaced.
   - [test/memory.sh](test/memory.sh) checks the process's peak for about 200 layouts while their keys are replaced, in programs with tasks and without. Small trackers are measured many at a time, since the allocator's own pages would blur just one.
   - [test/million.stet](test/million.stet) checks it over ten million readings from a million keys.
-- That missed readings widen a range no more than they have to, and that the remainder's span is no wider than its readings.
+- That missed readings widen a range no more than `max_missed` readings could, if each was at one end of the remainder's span when the key was promoted. The proofs would allow any wider range.
+- That the remainder's span is no wider than its readings.
 - Exactly when a key is promoted, and which key is demoted for it.
-- That the same readings give the same answers.
+- That the same readings give the same answers, and that a duplicate carries on as its original would.
+- That `busiest` and `over` take memory only for the rows that they return.
 - The defaults of 64 bytes and 10 percent, and the answers in the example above.
