@@ -224,6 +224,31 @@ test "a full tracker has asked the heap for no more than its budget" {
   expect budget_bytes / 4 < used <= budget_bytes
 }
 
+test "a duplicate that fills up asks the heap for no more than its budget, or than a new tracker" {
+  (buckets, max_keys, max_key_bytes) = (Buckets.of([]), 513, 4)
+  keys = List.filled_by(max_keys, id => id.zero_pad(max_key_bytes))
+  budget_bytes = budget_for(max_keys, buckets, max_key_bytes)
+
+  for_new = sim.bytes_allocated(() => {
+    var tracker = Tracker.new(budget_bytes, buckets, max_key_bytes)
+    for key in keys { tracker.add(key, 1) }
+  })
+
+  var original = Tracker.new(budget_bytes, buckets, max_key_bytes)
+  for key in keys.first_items(each(0, 1, 300, max_keys)) { original.add(key, 1) }
+
+  var second = small_tracker(1)
+  for_duplicate = sim.bytes_allocated(() => {
+    second = original.duplicate()
+    for key in keys { second.add(key, 1) }
+  })
+
+  expect second.summaries.size == max_keys and for_duplicate <= budget_bytes
+
+  // A budget has slack, which could hide a map that grew by doubling. This comparison has none.
+  expect for_duplicate <= for_new
+}
+
 test "a tracker stays within its budget while its keys are replaced again and again" {
   buckets = each(Buckets.of([]), Buckets.growing(1, 60_000))
   max_keys = each(1, 2, 9, 33)
