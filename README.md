@@ -41,7 +41,7 @@ acme is slow: 962 to 1000 ms
 | `Buckets.growing(from, to, percent = 10)` | Makes buckets that are each at most `percent` wide. Values outside that span still count, less exactly. |
 | `Buckets.of(edges)`, `buckets.with_edge(edge)` | Makes buckets from your own edges, or adds one. An edge is the largest value of its bucket. |
 | `Tracker.new(budget_bytes, buckets, max_key_bytes = 64)` | Makes a tracker with room for `max_keys` histograms. It fails with `BudgetTooSmall` if not even one fits. |
-| `budget_for(keys, buckets, max_key_bytes = 64)` | Returns the budget that has room for this many keys. With the buckets above, a key costs about 1.6 KB. |
+| `budget_for(keys, buckets, max_key_bytes = 64)` | Returns the budget that has room for this many keys. With the buckets above, a key costs about 2 KB. |
 | `tracker.add(key, value)` | Counts a reading. A key is text and a value is any Int. It fails with `KeyTooLong`, and counts nothing, if the key is over `max_key_bytes`. |
 | `tracker.percentile(key, percentile)` | Returns a `Range { low, high }`, or none if the key certainly has no readings. A key without a histogram gets the remainder's whole span. |
 | `tracker.busiest(percentile)` | Returns a `Row { key, range, counted, max_missed }` for each key that has a histogram, busiest first. |

@@ -3,7 +3,7 @@
 import ./buckets { Buckets }
 
 // More counters mean that fewer quiet keys share one and are mistaken for a busy key, but leave
-// less for histograms. Of the powers of two from 8 to 128, this gave the demo the lowest bar.
+// less for histograms. Changing this changes which keys share a tally, and so the answers.
 pub const counters_per_key = 32
 
 // The tracker's own fields, and what its lists and its map take however short they are.
@@ -13,6 +13,9 @@ const tracker_bytes = 1024
 const entry_bytes = 168
 
 const int_bytes = 8
+
+// A counter holds a count and a slowest reading.
+const counter_bytes = 2 * int_bytes
 
 pub data BudgetTooSmall { budget_bytes: Int, needed_bytes: Int }
 
@@ -49,7 +52,7 @@ fn shared_bytes(buckets: Buckets, max_key_bytes: Size) -> Int {
 fn bytes_per_key(buckets: Buckets, max_key_bytes: Size) -> Int {
   block_bytes(buckets.count() * int_bytes)
     + block_bytes(max_key_bytes)
-    + block_bytes(entry_bytes + counters_per_key * int_bytes)
+    + block_bytes(entry_bytes + counters_per_key * counter_bytes)
 }
 
 // An allocator rounds a block up, by as much as a quarter, or to a multiple of 16. The one in a

@@ -74,12 +74,12 @@ pub unique type Tracker {
   // Any other key's readings are all in the remainder, and are no more than its tally.
   claim every key: Text {
     @summaries.has(key)
-      or (readings_of(@history, key).size <= @tallies.get(key)
+      or (readings_of(@history, key).size <= @tallies.get(key).count
         and @remainder.has_all(readings_of(@history, key)))
   }
 
   // The bar separates the two kinds of key.
-  claim every key: Text { @tallies.get(key) <= @bar }
+  claim every key: Text { @tallies.get(key).count <= @bar }
   claim every _, summary in @summaries { summary.max_missed <= @bar <= summary.max_readings() }
   claim @swept <= @summaries.size
   claim every position in 0..@swept { @summaries.value_at(position).max_readings() > @bar }
@@ -203,7 +203,7 @@ pub fn Tracker.add(edit self, key: Str, value: Int) fails KeyTooLong {
 
   if @summaries.position(key) is some(position) { return @add_to_summary(position, value) }
 
-  tally = @tallies.get(key)
+  tally = @tallies.get(key).count
   if tally == @bar and @make_room() {
     @promote(key, value)
   } else {
@@ -221,10 +221,10 @@ fn Tracker.add_to_summary(edit self, position: Size, value: Int) {
 }
 
 fn Tracker.add_to_remainder(edit self, key: Str, value: Int, tally: Int) {
-  proved require not @summaries.has(key) and tally == @tallies.get(key) and tally < @bar
+  proved require not @summaries.has(key) and tally == @tallies.get(key).count and tally < @bar
   proved require key.size <= @max_key_bytes
 
-  @tallies.raise(key, tally + 1)
+  @tallies.raise(key, count: tally + 1, slowest: value)
   @remainder.add(value)
   @count += 1
   @history = proof_only(@history + [Reading { key, value }])
@@ -294,7 +294,10 @@ fn Tracker.demote(edit self, position: Size) {
 
   key: Text = @summaries.key_at(position)
   summary = @summaries.swap_remove(key) else never
-  @tallies.raise(key, summary.max_readings())
+
+  // The readings that it missed went to the remainder earlier, so its tally has those already.
+  counted = summary.histogram.extremes() else never
+  @tallies.raise(key, count: summary.max_readings(), slowest: counted.high)
   @remainder.absorb(summary.histogram)
 }
 
@@ -324,7 +327,11 @@ pub fn Tracker.percentile(self, key: Str, percentile: Percentile) -> Range? {
     return summary.percentile(percentile)
   }
 
-  if key.size > @max_key_bytes or @tallies.get(key) == 0 { none } else { @remainder.extremes() }
+  if key.size > @max_key_bytes or @tallies.get(key).count == 0 {
+    none
+  } else {
+    @remainder.extremes()
+  }
 }
 
 // A key that has a histogram, with the range of one of its percentiles. It has had `counted`

@@ -43,6 +43,19 @@ test "a key that comes back has missed what its old histogram held" {
   expect tracker.summaries["a"].max_missed == 6 and tracker.summaries["a"].histogram.count == 1
 }
 
+test "a tally's slowest has what the remainder took, directly or with a demoted histogram" {
+  var tracker = small_tracker(1, counters: 1000)
+  tracker.add("a", 25)
+  tracker.add("a", 5)
+  tracker.add("b", 17)
+  tracker.add("b", 12)
+  expect tracker.tallies.get("a").count == 0 and tracker.tallies.get("b").slowest == 17
+
+  tracker.add("b", 35)
+  expect tracker.summaries.keys() == ["b"]
+  expect tracker.tallies.get("a").slowest == 25 and tracker.tallies.get("b").slowest == 17
+}
+
 test "readings from before a key's promotion still count toward its percentiles" {
   var tracker = small_tracker(1)
   tracker.add_times(10, "first", 5)
@@ -171,7 +184,7 @@ test "keys may have 64 bytes by default, in a tracker and in its budget" {
   expect tracker.add("k".repeat(65), 1) fails KeyTooLong { key_bytes: 65, max_key_bytes: 64 }
 }
 
-test "README.md's example gives the answers that it shows, at about 1.6 KB a key" {
+test "README.md's example gives the answers that it shows, at about 2 KB a key" {
   buckets = Buckets.growing(from: 1, to: 60_000).with_edge(500)
   var tracker = Tracker.new(budget_bytes: 1_000_000, buckets)
   for ms in 1..=1000 {
@@ -182,7 +195,8 @@ test "README.md's example gives the answers that it shows, at about 1.6 KB a key
   expect tracker.percentile("globex", 99.5) == Range { low: 93, high: 100 }
   acme = Row { key: "acme", range: Range { low: 962, high: 1000 }, counted: 1000, max_missed: 0 }
   expect tracker.over(99, limit: 500) == Over { certainly: [acme], possibly: [], others: :not_over }
-  expect budget_for(2, buckets) - budget_for(1, buckets) == 1648
+  expect budget_for(2, buckets) - budget_for(1, buckets) == 1968
+  expect tracker.max_keys >= 480
 }
 
 test "each refusal says which number was too large or too small" {

@@ -1,31 +1,41 @@
-// Upper limits on how many readings each key has, for any number of keys in a fixed space. Keys
-// share counters by their hash, so a key's tally may be too high, but is never too low.
+// Upper limits on how many readings each key has, and on how slow they were, for any number of keys
+// in a fixed space. Keys share counters by their hash, so a key's tally may be too high, but is
+// never too low.
 
 import xxh
 
-pub type Tallies { counters: List<Int> } where counters.size >= 1
+pub data Tally { count: Int = 0, slowest: Int = Int.min_value() }
+
+pub type Tallies { counters: List<Tally> } where counters.size >= 1
 
 pub fn Tallies.new(size: Size) -> Tallies {
   require size >= 1
   claim result.size() == size
-  claim every key: Text { result.get(key) == 0 }
+  claim every key: Text { result.get(key) == Tally {} }
 
-  Tallies { counters: List.filled(size, 0) }
+  Tallies { counters: List.filled(size, Tally {}) }
 }
 
 pub spec fn Tallies.size(self) -> Int { @counters.size }
 
-pub fn Tallies.get(self, key: Str) -> Int { @counters[counter_for(key, @counters.size)] }
+pub fn Tallies.get(self, key: Str) -> Tally { @counters[counter_for(key, @counters.size)] }
 
-// Makes the key's tally at least `tally`.
-pub fn Tallies.raise(edit self, key: Str, tally: Int) {
-  claim @get(key) >= tally and @size() == (old self).size()
+// Makes the key's tally have at least this count, and at least this slowest reading.
+pub fn Tallies.raise(edit self, key: Str, count: Int, slowest: Int) {
+  claim @size() == (old self).size()
+  claim @get(key).count == max((old self).get(key).count, count)
+  claim @get(key).slowest == max((old self).get(key).slowest, slowest)
   claim every other: Text {
-    (old self).get(other) <= @get(other) <= max((old self).get(other), tally)
+    @get(other) == if @are_shared(key, other) { @get(key) } else { (old self).get(other) }
   }
 
   edit counter = @counters[counter_for(key, @counters.size)]
-  counter = max(counter, tally)
+  counter.count = max(counter.count, count)
+  counter.slowest = max(counter.slowest, slowest)
+}
+
+pub spec fn Tallies.are_shared(self, key: Str, other: Str) -> Bool {
+  counter_for(key, @counters.size) == counter_for(other, @counters.size)
 }
 
 // Keys that were chosen to collide can widen other keys' ranges, but can't make one wrong.
