@@ -20,9 +20,10 @@ pub type Verdict = percentiles.Verdict
 pub const default_max_key_bytes = 64
 
 // A key without a histogram has its readings counted in `remainder`, and `tallies` limits how many
-// those are. No tally is above `bar`, and no key with a histogram has a `max_readings` below it. A
-// key that passes the bar takes the place of one that's still on it, and when there's no such key,
-// the bar goes up by one. This is Homem and Carvalho's Filtered Space-Saving.
+// and how slow those are. No tally's count is above `bar`, and no key with a histogram has a
+// `max_readings` below it. A key that passes the bar takes the place of one that's still on it, and
+// when there's no such key, the bar goes up by one. This is Homem and Carvalho's Filtered
+// Space-Saving.
 //
 // The keys before position `swept` are known to be above the bar, so each key is looked at once for
 // each height of the bar. `history` is every reading, which only the proofs can see.
@@ -237,7 +238,7 @@ fn Tracker.promote(edit self, key: Str, value: Int) {
     and key.size <= @max_key_bytes
 
   spec missed = readings_of(@history, key)
-  var summary = Summary.new(@remainder.buckets, @bar, @remainder.extremes(), proof_only(missed))
+  var summary = Summary.new(@remainder.buckets, @bar, @span_in_remainder(key), proof_only(missed))
   summary.add(value)
   @summaries.put(copy_with_room(key, @max_key_bytes), summary)
   @count += 1
@@ -302,8 +303,8 @@ fn Tracker.demote(edit self, position: Size) {
 }
 
 // Returns a range that has this percentile of all the key's readings, or none if the key certainly
-// has no readings. A key without a histogram gets the whole span of the remainder, and so may a key
-// that was never seen, since the two can't always be told apart.
+// has no readings. A key without a histogram gets from the remainder's smallest reading to its
+// tally's slowest. So may a key that was never seen, since the two can't always be told apart.
 pub fn Tracker.percentile(self, key: Str, percentile: Percentile) -> Range? {
   claim never panics
   claim never allocates
@@ -315,7 +316,11 @@ pub fn Tracker.percentile(self, key: Str, percentile: Percentile) -> Range? {
   }
 
   claim if @summaries.get(key) is some(summary) { result == summary.percentile(percentile) }
-  claim if not @summaries.has(key) { result is none or result == @remainder.extremes() }
+  claim if not @summaries.has(key) and result is some(range) {
+    @remainder.extremes() is some(everyone)
+      and range.low == everyone.low
+      and @remainder.values.has(range.high)
+  }
 
   // A key with no readings only gets a range if it could be one of those in the remainder.
   claim if readings_of(@history, key).size == 0 and result is not none {
@@ -327,11 +332,16 @@ pub fn Tracker.percentile(self, key: Str, percentile: Percentile) -> Range? {
     return summary.percentile(percentile)
   }
 
-  if key.size > @max_key_bytes or @tallies.get(key).count == 0 {
-    none
-  } else {
-    @remainder.extremes()
-  }
+  if key.size > @max_key_bytes { none } else { @span_in_remainder(key) }
+}
+
+// Returns a range that has all of the key's readings that are in the remainder, or none if its
+// tally shows that there are none.
+fn Tracker.span_in_remainder(self, key: Str) -> Range? {
+  tally = @tallies.get(key)
+  if tally.count == 0 { return none }
+  everyone = @remainder.extremes() else never
+  Range { low: everyone.low, high: tally.slowest }
 }
 
 // A key that has a histogram, with the range of one of its percentiles. It has had `counted`

@@ -1,4 +1,5 @@
 import sim
+import xxh
 import ./plain { true_percentile }
 
 // Few counters, so that keys often share one.
@@ -68,14 +69,68 @@ test "readings from before a key's promotion still count toward its percentiles"
   expect tracker.percentile("late", 50) == Range { low: 8, high: 8 }
 }
 
-test "a key without a histogram gets the remainder's span, unless it's known to be unseen" {
+test "a key without a histogram gets up to its tally's slowest, unless it's known to be unseen" {
   var tracker = small_tracker(1, counters: 1000)
   expect tracker.percentile("a", 50) is none
   tracker.add_times(5, "a", 99)
   tracker.add("b", 12)
   tracker.add("c", 17)
-  expect tracker.percentile("b", 50) == Range { low: 12, high: 17 }
+  expect tracker.percentile("b", 50) == Range { low: 12, high: 12 }
+  expect tracker.percentile("c", 50) == Range { low: 12, high: 17 }
   expect tracker.percentile("unseen", 50) is none
+}
+
+// It has room for one key, and none of the keys that these tests give it share a tally.
+fn tracker_after(readings: [(Str, Int)]) -> Tracker {
+  buckets = Buckets.of([10, 20, 30, 40, 500])
+  var tracker = Tracker.new(budget_for(1, buckets), buckets)
+  for (key, value) in readings { tracker.add(key, value) }
+  tracker
+}
+
+fn after_a_timeout() -> Tracker {
+  tracker_after([("slow", 30_000), ("fast", 10), ("fast", 20), ("fast", 30)])
+}
+
+test "one key's timeout doesn't make a suspect of a key that's promoted later" {
+  tracker = after_a_timeout()
+  expect tracker.busiest(99)
+    == [Row { key: "fast", range: Range { low: 30, high: 30 }, counted: 2, max_missed: 1 }]
+  expect tracker.over(99, 500) == Over { certainly: [], possibly: [], others: :possibly_over(1) }
+}
+
+test "a demoted key's timeout is in its own range, and not in a quiet key's" {
+  var tracker = after_a_timeout()
+  tracker.add("quiet", 40)
+  expect tracker.percentile("quiet", 99) == Range { low: 10, high: 40 }
+  expect tracker.percentile("slow", 99) == Range { low: 10, high: 30_000 }
+}
+
+test "a key that comes back is still suspected of the timeout in its old histogram" {
+  var tracker = after_a_timeout()
+  tracker.add_times(3, "slow", 10)
+  slow = Row { key: "slow", range: Range { low: 10, high: 30_000 }, counted: 1, max_missed: 3 }
+  expect tracker.busiest(99) == [slow] and tracker.over(99, 500).possibly == [slow]
+}
+
+test "a key is suspected of a timeout that it had before its promotion" {
+  tracker = tracker_after([("x", 10), ("late", 30_000), ("late", 20), ("late", 30)])
+  late = Row { key: "late", range: Range { low: 30, high: 30_000 }, counted: 2, max_missed: 1 }
+  expect tracker.busiest(99) == [late] and tracker.over(99, 500).possibly == [late]
+}
+
+test "a timeout in a shared tally counts against a key only if it came by the key's promotion" {
+  var before = small_tracker(1, counters: 1)
+  before.add("slow", 30_000)
+  before.add_times(3, "fast", 10)
+  expect before.percentile("fast", 99) == Range { low: 10, high: 30_000 }
+
+  var after = small_tracker(1, counters: 1)
+  after.add("gone", 10)
+  after.add_times(3, "fast", 10)
+  after.add("slow", 30_000)
+  expect after.percentile("fast", 99) == Range { low: 10, high: 10 }
+  expect after.percentile("slow", 99) == Range { low: 10, high: 30_000 }
 }
 
 test "the busiest key comes first, and ties are in key order" {
@@ -369,8 +424,8 @@ test "when no tally is shared, keys come and go as their exact counts say" (
 ) {
   var tracker = small_tracker(max_keys, counters: 1000)
 
-  // The model has each key's total, the values in each histogram, and those in the remainder.
-  var totals = Map<Text, Int>(), own = Map<Text, List<Int>>(), rest = List<Int>()
+  // The model has each key's total, the values in each histogram, and the remainder's readings.
+  var totals = Map<Text, Int>(), own = Map<Text, List<Int>>(), rest = List<Reading>()
   for reading in readings_in(bursts) {
     key = reading.key
     tracker.add(key, reading.value)
@@ -383,25 +438,35 @@ test "when no tally is shared, keys come and go as their exact counts say" (
       // The tracker may choose among keys that tie for the fewest.
       gone = try own.keys().first_where(other => not tracker.summaries.has(other))
       expect totals[gone] == fewest
-      rest.append(try own.swap_remove(gone))
+      for value in try own.swap_remove(gone) { rest.push(Reading { key: gone, value }) }
       own[key] = [reading.value]
-      expect tracker.summaries[key].missed_within == span_of(rest)
+      expect tracker.summaries[key].missed_within == span_for(key, rest, counters: 1000)
     } else {
-      rest.push(reading.value)
+      rest.push(reading)
     }
 
     ranked = own.keys().sorted().sorted_by(other => -totals[other])
     expect tracker.busiest(50).map(row => (row.key, row.counted, row.max_missed))
       == ranked.map(other => (other, own[other].size, totals[other] - own[other].size))
 
-    expect tracker.remainder.extremes() == span_of(rest)
+    expect tracker.remainder.extremes() == span_of(rest.map(taken => taken.value))
     most = totals.filter((other, _) => not own.has(other)).values().max() else 0
     expect tracker.over(50, limit: 20).others
-      == if rest.any(value => value > 20) { :possibly_over(most) } else { :not_over }
+      == if rest.any(taken => taken.value > 20) { :possibly_over(most) } else { :not_over }
   }
 }
 
 fn span_of(values: [Int]) -> Range? { Range { low: try values.min(), high: try values.max() } }
+
+// This also pins the hash, which has to stay fixed.
+fn tally_of(key: Str, counters: Size) -> u64 { xxh.xxh64(key) % u64(counters) }
+
+// From the smallest of the remainder's readings to the slowest of those that share the key's tally.
+fn span_for(key: Str, remainder: [Reading], counters: Size) -> Range? {
+  sharing = remainder.filter(reading => tally_of(reading.key, counters) == tally_of(key, counters))
+  high = try sharing.map(reading => reading.value).max()
+  Range { low: try remainder.map(reading => reading.value).min(), high }
+}
 
 test "the same readings give the same answers" (max_keys: Room, bursts: List<Burst>) {
   var first = small_tracker(max_keys), second = small_tracker(max_keys)
