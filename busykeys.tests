@@ -458,6 +458,80 @@ test "when no tally is shared, keys come and go as their exact counts say" (
 
 fn span_of(values: [Int]) -> Range? { Range { low: try values.min(), high: try values.max() } }
 
+test "with shared tallies too, what isn't in a key's histogram ends at its tally's slowest" (
+  max_keys: Room,
+  counters: Room,
+  bursts: List<Burst>,
+) {
+  var tracker = small_tracker(max_keys, counters)
+
+  // The model follows the tracker in who has a histogram, and works out the spans for itself.
+  var own = List<Reading>(), rest = List<Reading>(), at_promotion = Map<Text, Range?>()
+  for reading in readings_in(bursts) {
+    was_tracked = tracker.summaries.has(reading.key)
+    tracker.add(reading.key, reading.value)
+    own.push(reading)
+    rest.append(own.filter(held => not tracker.summaries.has(held.key)))
+    own.retain(held => tracker.summaries.has(held.key))
+    if not was_tracked {
+      at_promotion[reading.key] = span_for(reading.key, rest, counters)
+    }
+
+    for name in Name.all {
+      if tracker.summaries.get(name.name) is some(summary) {
+        expect summary.missed_within == at_promotion[name.name]
+      } else {
+        expect tracker.percentile(name.name, 99) == span_for(name.name, rest, counters)
+      }
+    }
+  }
+}
+
+test "making one reading slower never moves the top of the range of a key with another tally" (
+  max_keys: Room,
+  counters: Room,
+  earlier: List<Burst>,
+  name: Name,
+  value: Value,
+  later: List<Burst>,
+) {
+  var usual = small_tracker(max_keys, counters)
+  for reading in readings_in(earlier) { usual.add(reading.key, reading.value) }
+
+  var slower = usual.duplicate()
+  usual.add(name.name, value)
+  slower.add(name.name, each(Int(value) + 1, 30_000))
+
+  others = Name.all.filter(other => tally_of(other.name, counters) != tally_of(name.name, counters))
+  for reading in readings_in(later) {
+    usual.add(reading.key, reading.value)
+    slower.add(reading.key, reading.value)
+    for other in others {
+      for percent in [0, 50, 99, 100] {
+        expect slower.percentile(other.name, Percentile(percent))?.high
+          == usual.percentile(other.name, Percentile(percent))?.high
+      }
+    }
+  }
+}
+
+test "other keys' readings don't change a key's range while it keeps its histogram" (
+  max_keys: Room,
+  counters: Room,
+  bursts: List<Burst>,
+) {
+  var tracker = small_tracker(max_keys, counters)
+  for reading in readings_in(bursts) {
+    rows = tracker.busiest(99)
+    tracker.add(reading.key, reading.value)
+    for row in rows {
+      if row.key != reading.key and tracker.summaries.has(row.key) {
+        expect tracker.percentile(row.key, 99) == row.range
+      }
+    }
+  }
+}
+
 // This also pins the hash, which has to stay fixed.
 fn tally_of(key: Str, counters: Size) -> u64 { xxh.xxh64(key) % u64(counters) }
 
