@@ -7,7 +7,7 @@ import ./budget
 import ./histograms
 import ./percentiles { is_percentile }
 import ./summaries
-import ./tallies { Tallies }
+import ./tallies { Tallies, Tally }
 
 pub type Buckets = buckets.Buckets
 pub type BudgetTooSmall = budget.BudgetTooSmall
@@ -77,6 +77,21 @@ pub unique type Tracker {
     @summaries.has(key)
       or (readings_of(@history, key).size <= @tallies.get(key).count
         and @remainder.has_all(readings_of(@history, key)))
+  }
+
+  // None of a key's readings in the remainder is above its tally's slowest, which is there too.
+  claim every key, summary in @summaries {
+    every value in summary.missed { value <= @tallies.get(key).slowest }
+  }
+
+  claim every key: Text {
+    @summaries.has(key)
+      or every value in readings_of(@history, key) { value <= @tallies.get(key).slowest }
+  }
+
+  claim every key: Text {
+    @tallies.get(key) == Tally {}
+      or (@tallies.get(key).count > 0 and @remainder.values.has(@tallies.get(key).slowest))
   }
 
   // The bar separates the two kinds of key.
