@@ -94,6 +94,15 @@ pub unique type Tracker {
       or (@tallies.get(key).count > 0 and @remainder.values.has(@tallies.get(key).slowest))
   }
 
+  // What limits a key's uncounted readings came from a key that shares its tally.
+  claim every key: Text {
+    @tallies.get(key).count == 0 or @tally_has_had(key, @tallies.get(key).slowest)
+  }
+
+  claim every key, summary in @summaries {
+    if summary.missed_within is some(span) { @tally_has_had(key, span.high) }
+  }
+
   // The bar separates the two kinds of key.
   claim every key: Text { @tallies.get(key).count <= @bar }
   claim every _, summary in @summaries { summary.max_missed <= @bar <= summary.max_readings() }
@@ -313,6 +322,7 @@ fn Tracker.demote(edit self, position: Size) {
 
   // The readings that it missed went to the remainder earlier, so its tally has those already.
   counted = summary.histogram.extremes() else never
+  proof readings_are_in_history(@history, key)
   @tallies.raise(key, count: summary.max_readings(), slowest: counted.high)
   @remainder.absorb(summary.histogram)
 }
@@ -520,6 +530,22 @@ pub proof fn busy_keys_are_tracked(tracker: Tracker, key: Str) {
   bar_is_low(tracker)
 }
 
+// A slow reading only casts doubt on keys that share its key's tally. A row has this same range, so
+// no key is listed as possibly over a limit unless one of those keys has had a reading over it.
+pub proof fn doubt_stays_in_its_tally(tracker: Tracker, key: Str, percentile: Percentile) {
+  claim if tracker.percentile(key, percentile) is some(range) {
+    tracker.tally_has_had(key, range.high)
+  }
+
+  readings_are_in_history(tracker.history, key)
+}
+
+proof fn readings_are_in_history(history: [Reading], key: Str) {
+  claim every value in readings_of(history, key) {
+    any reading in history { reading.key == key and reading.value == value }
+  }
+}
+
 proof fn bar_is_low(tracker: Tracker) {
   claim tracker.bar * tracker.max_keys <= tracker.count
 
@@ -529,6 +555,13 @@ proof fn bar_is_low(tracker: Tracker) {
 
 // How many counters the keys without a histogram share.
 pub spec fn Tracker.counters(self) -> Int { @tallies.size() }
+
+// Whether this key, or one that shares its tally, has had a reading at least this slow.
+pub spec fn Tracker.tally_has_had(self, key: Str, at_least: Int) -> Bool {
+  any reading in @history {
+    @tallies.are_shared(key, reading.key) and reading.value >= at_least
+  }
+}
 
 // Whether the rows go from the most possible readings to the fewest, with ties in key order.
 pub spec fn is_busiest_first(rows: [Row]) -> Bool {

@@ -77,8 +77,9 @@ internal fn Histogram.at_rank(self, rank: Int) -> Range {
   require 1 <= rank <= @count
   claim count_up_to(@values, result.low - 1) < rank <= count_up_to(@values, result.high)
 
-  // The range is no wider than one bucket.
+  // The range is no wider than one bucket, and doesn't go past the largest value.
   claim @buckets.find(result.low) == @buckets.find(result.high)
+  claim result.high <= @highest
 
   if rank == 1 { return Range { low: @lowest, high: @lowest } }
   if rank == @count { return Range { low: @highest, high: @highest } }
