@@ -43,7 +43,7 @@ acme is slow: 962 to 1000 ms
 | `Tracker.new(budget_bytes, buckets, max_key_bytes = 64)` | Makes a tracker with room for `max_keys` histograms. It fails with `BudgetTooSmall` if not even one fits. |
 | `budget_for(keys, buckets, max_key_bytes = 64)` | Returns the budget that has room for this many keys. With the buckets above, a key costs about 2 KB. |
 | `tracker.add(key, value)` | Counts a reading. A key is text and a value is any Int. It fails with `KeyTooLong`, and counts nothing, if the key is over `max_key_bytes`. |
-| `tracker.percentile(key, percentile)` | Returns a `Range { low, high }`, or none if the key certainly has no readings. A key without a histogram gets the remainder's whole span. |
+| `tracker.percentile(key, percentile)` | Returns a `Range { low, high }`, or none if the key certainly has no readings. A key without a histogram gets a range from the remainder's smallest reading to its tally's slowest (see below). |
 | `tracker.busiest(percentile)` | Returns a `Row { key, range, counted, max_missed }` for each key that has a histogram, busiest first. |
 | `tracker.over(percentile, limit)` | Returns the rows that are `certainly` and `possibly` over the limit. `others` says whether keys without a histogram may be over too, and the most readings that any of those has. |
 | `tracker.duplicate()` | Returns a separate tracker in the same state, such as a snapshot to report from. It takes as much memory again. A tracker can't be copied in any other way. |
@@ -52,8 +52,15 @@ acme is slow: 962 to 1000 ms
 A percentile runs from 0 to 100, with up to four decimal places. It means the smallest reading that at least that share of the key's readings are at or below. A value that equals the limit isn't over it.
 
 ## What to expect
-- **Ranges narrow as a key stays busy.** The top of a p99 range stays as high as the missed readings could have been until the key has about 100 counted readings for each missed one. The bottom rises much sooner, so a slow key is soon `certainly` over, while a fast one that was promoted late is `possibly` over for a while. A larger budget means fewer missed readings.
-- **One outlier can make many keys `possibly` over.** A key's missed readings are only known to lie between the smallest and the largest in the remainder, so any number of them are taken to be as slow as the slowest.
+- **Ranges narrow as a key stays busy.** The top of a p99 range stays as high as the missed readings could have been until the key has about 100 counted readings for each missed one. The bottom rises much sooner, so a slow key is soon `certainly` over, while a fast one that may have missed a slow reading is `possibly` over for a while. A larger budget means fewer missed readings.
+- **A slow reading only casts doubt on keys that share its key's tally.** Keys without a histogram are spread by their hash over 32 tallies for each of `max_keys`. A tally's *slowest* is the largest reading that the remainder has taken from its keys, directly or with a demoted key's histogram. A key's missed readings are taken to lie between the remainder's smallest reading and its tally's slowest, as those were when it was promoted.
+- **Another key's slow reading can still make a key `possibly` over,** if all of these hold:
+  - The two keys share a tally.
+  - The reading was in the remainder when the key was promoted. That includes the readings of the key that it replaced. Later ones change nothing while it keeps its histogram.
+  - The key has too few counted readings to outweigh its missed ones, which are all taken to be that slow.
+
+  That gets more common as slow readings reach more of the tallies, and a larger budget has more tallies. Any key's fast reading in the remainder can also lower the bottom of a range, which may leave a slow key `possibly` over and not `certainly`. And one slow reading anywhere in the remainder is enough for `others` to be possibly over.
+- **The hash is fixed,** so that answers repeat. Keys that are chosen to collide can widen a range, but can't make one wrong.
 - **Nothing ages.** Answers cover every reading since the tracker was made. For "the last hour", make a new tracker each hour.
 - **The budget covers the tracker,** including its keys, but not the rows that it returns. Each key takes `max_key_bytes`, however short it is. Part of the budget is allocated at once, so it has to be memory that you really have.
 - **Adding is quick.** It took about 50 ns with a budget of 1 MB, and 200 ns with 100 MB. Now and then one call looks through all the tracked keys, which averages out to a step or two per reading.
@@ -62,6 +69,7 @@ A percentile runs from 0 to 100, with up to four decimal places. It means the sm
 For any sequence of readings:
 - The histograms and the remainder together count every reading exactly once, in total and in each bucket. A key is refused only if it's too long, and then nothing changes.
 - A key's true percentile lies in its reported range, whatever its missed readings were. That includes keys without a histogram.
+- The top of a key's range is never above the slowest reading of the keys that share its tally, itself included. So a key is only listed as over a limit, even possibly, if one of those has had a reading over it.
 - A key that's too long gets no range. Nor does any other key without readings, while the remainder is empty.
 - If a key with a histogram has a `max_missed` of 0, its range lies within one bucket.
 - A row's key has had at least `counted` readings, and at most `max_missed` more.
@@ -84,10 +92,12 @@ Where the proofs stop:
 
 ## What's only tested
 - That the tracker's real memory is within its budget. The sizes of its parts were measured on a 64-bit native build, and a new toolchain could shift them.
-  - The tests count the bytes that a tracker asks the heap for, as it fills and as its keys are replaced.
+  - The tests count the bytes that a tracker asks the heap for, as it fills and as its keys are replaced. A duplicate that fills up has to ask for no more than a new tracker does.
   - [test/memory.sh](test/memory.sh) checks the process's peak for about 200 layouts while their keys are replaced, in programs with tasks and without. Small trackers are measured many at a time, since the allocator's own pages would blur just one.
   - [test/million.stet](test/million.stet) checks it over ten million readings from a million keys.
-- That missed readings widen a range no more than `max_missed` readings could, if each was at one end of the remainder's span when the key was promoted. The proofs would allow any wider range.
+- That a tally's slowest is exactly as described above, and that missed readings widen a range no more than `max_missed` readings could, if each was at one end of the span that they're taken to lie in. The proofs would allow a lower bottom, and a top as high as any reading of a key with the same tally.
+- That making one key's reading slower never raises the top of the range of a key with another tally, and that other keys' readings don't change a key's range while it keeps its histogram.
+- That keys are spread well over the tallies, and that `possibly` stays short. On two million readings with a thousand timeouts, [test/timeouts.stet](test/timeouts.stet) finds 32 of 506 keys in it with a budget of 1 MB, and 65 of 5,079 with 10 MB.
 - That the remainder's span is no wider than its readings.
 - Exactly when a key is promoted, and which key is demoted for it.
 - That the same readings give the same answers, and that a duplicate carries on as its original would.
