@@ -4,6 +4,9 @@
 None.
 
 ## Rules that must always hold
+These hold however trackers are merged, saved and loaded, and cover the readings of them all. Bytes
+that were forged on purpose may give wrong answers, but can't break rules 7 and 12.
+
 1. Every reading is counted exactly once, in its key's histogram or in the remainder.
 2. A key's true percentile lies in its reported range, whatever its missed readings were. That holds
    even if its slowest reading was missed, or went to the remainder when it was demoted.
@@ -14,9 +17,15 @@ None.
 6. A busy key has its own histogram. With room for k keys, that is any key with more than one in k
    of the readings.
 7. A tracker stays within its memory budget, however many keys and readings arrive. So does a
-   duplicate.
+   duplicate, a merged tracker and a loaded one.
 8. Making one key's reading slower never raises the top of the range of a key that has another
    tally.
+9. Right after a merge, the answers are the same whichever tracker took in the other. Merging with
+   an empty tracker changes no answer.
+10. A loaded tracker gives the same answers as the one that was saved, carries on exactly as that
+    would, and saves to the same bytes.
+11. Damaged bytes are refused, and never become a tracker.
+12. No bytes make loading, or a query of what was loaded, panic or hang.
 
 ## Other rules
 - While there is room, a key gets a histogram with its first reading. After that, it takes the place
@@ -30,10 +39,10 @@ None.
 - The range of a key without a histogram runs from the remainder's smallest reading to its tally's
   slowest.
 - A key's missed readings are taken to lie in that range as it was when the key was promoted, which
-  is just after the key that it replaces was demoted. Readings that other keys have later don't
-  change its range while it keeps its histogram.
-- A tracker's readings never lose weight. The busiest keys are those with the most readings since
-  it was made, and a key fades only when others overtake it.
+  is just after the key that it replaces was demoted. Readings that are added for other keys later
+  don't change its range while it keeps its histogram. A merge may.
+- A tracker's readings never lose weight. The busiest keys are those with the most readings in all,
+  and a key fades only when others overtake it.
 - A percentile is the nearest rank: the smallest reading that at least that share of the readings
   are at or below.
 - A key is text, up to a length that the caller chooses. A longer one is refused, and isn't counted.
@@ -43,3 +52,28 @@ None.
   are chosen to collide can widen a range, but can't make one wrong.
 - With README.md's buckets, a budget of 1,000,000 bytes holds at least 480 keys.
 - A budget that the machine can't give is the caller's mistake, and may end the program.
+
+### Merging
+- The tracker that's taken in is left unchanged. One that's taken in twice counts twice.
+- Both must have the same edges, room for keys and key length. Otherwise the merge fails, names
+  each of those that differs, and changes nothing.
+- A merge also fails, and changes nothing, if the two have more readings than an Int can count.
+- The remainders are added together. So are the tallies, each keeping the larger slowest.
+- A key's histograms are added together, and so are its possibly missed readings. On a side where it
+  has no histogram, it may have missed as many as its tally there, within the range that this side
+  gives it.
+- Its missed readings are taken to lie in the smallest range that covers both sides' ranges for
+  them. With neither, they don't widen its range.
+- If there are more keys than room, those with the most possible readings keep their histograms,
+  with ties in key order. The others are demoted as usual.
+- The number given for other keys is the highest tally, after those demotions. A row that would have
+  fewer possible readings than that has its possibly missed readings raised by the difference.
+- A merge may take up to one more budget while it runs.
+
+### Saving and loading
+- The bytes carry a version. Loading refuses an unknown version, and bytes that aren't a saved
+  tracker, are cut short, have more at the end or have any one byte changed.
+- Loading is given a budget. If the saved tracker needs more, it fails and says how much, without
+  first taking that memory. Damaged bytes are never mistaken for that.
+- A loaded tracker has the room that it was saved with, however large the budget.
+- Loading may take up to one more budget while it runs, and saving takes little more than its bytes.
