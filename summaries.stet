@@ -31,6 +31,30 @@ internal fn Summary.new(
 
 internal fn Summary.add(edit self, value: Int) { @histogram.add(value) }
 
+// Accounts for the readings of `other` here too.
+internal fn Summary.absorb(edit self, other: Summary) {
+  proved require identical(@histogram.buckets, other.histogram.buckets)
+
+  @histogram.absorb(other.histogram)
+  @add_missed(other.max_missed, other.missed_within, other.missed)
+}
+
+// Allows for up to `most` more missed readings, which were all `within` a range.
+internal fn Summary.add_missed(edit self, most: Int, within: Range?, missed: ProofOnly<List<Int>>) {
+  proved require missed.size <= most and all_within(missed, within)
+
+  @max_missed += most
+  @missed_within = covering(@missed_within, within)
+  @missed = proof_only(@missed + missed)
+}
+
+// Returns the smallest range that covers both, or none if there's neither.
+fn covering(first: Range?, second: Range?) -> Range? {
+  one = first else return second
+  other = second else return first
+  Range { low: min(one.low, other.low), high: max(one.high, other.high) }
+}
+
 // The most readings that the key may have had in all.
 pub fn Summary.max_readings(self) -> Int { @histogram.count + @max_missed }
 

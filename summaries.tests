@@ -22,6 +22,22 @@ test "with nothing counted, the range is that of the missed readings" {
   expect summary_of([], 0, within).percentile(50) is none
 }
 
+test "absorbing adds the counted and the missed readings, within a range that covers both" {
+  var summary = summary_of([1, 2], 3, Range { low: 10, high: 20 })
+  summary.absorb(summary_of([5], 4, Range { low: 30, high: 40 }))
+  expect summary.histogram.count == 3 and summary.max_missed == 7
+  expect summary.missed_within == Range { low: 10, high: 40 }
+
+  summary.absorb(summary_of([], 1, none))
+  expect summary.max_missed == 8 and summary.missed_within == Range { low: 10, high: 40 }
+}
+
+test "missed readings with no range don't widen a percentile" {
+  var summary = summary_of([1, 2, 3], 0, none)
+  summary.add_missed(50, none, proof_only([]))
+  expect summary.max_missed == 50 and summary.percentile(50) == Range { low: 2, high: 2 }
+}
+
 type Value = Int where 0 <= it <= 100
 type PerMille = Int where 0 <= it <= 1000
 

@@ -34,6 +34,25 @@ pub fn Tallies.raise(edit self, key: Str, count: Int, slowest: Int) {
   counter.slowest = max(counter.slowest, slowest)
 }
 
+// Adds each of `other`'s tallies to the one here, which keeps the larger slowest.
+pub fn Tallies.absorb(edit self, other: Tallies) {
+  require other.counters.size == @counters.size
+
+  for at, theirs in other.counters {
+    ours = @counters[at]
+    @counters[at] = Tally {
+      count: ours.count + theirs.count,
+      slowest: max(ours.slowest, theirs.slowest),
+    }
+  }
+}
+
+pub fn Tallies.highest_count(self) -> Int {
+  var highest = 0
+  for tally in @counters { highest = max(highest, tally.count) }
+  highest
+}
+
 pub spec fn Tallies.are_shared(self, key: Str, other: Str) -> Bool {
   counter_for(key, @counters.size) == counter_for(other, @counters.size)
 }
