@@ -2,6 +2,8 @@
 
 pub module
 
+part merging
+
 import ./buckets
 import ./budget
 import ./histograms
