@@ -1,4 +1,8 @@
-import ./samples { answers, case_2, ticket_buckets, tracker_with }
+import ./model { Model }
+import ./plain { true_percentile }
+import ./samples {
+  Burst, Room, add_bursts, answers, case_2, crowded_keys, ticket_buckets, tracker_of, tracker_with,
+}
 
 // Each of the ticket's merges is tried both ways round.
 fn merged_either_way(take first: Tracker, take second: Tracker) -> Tracker {
@@ -115,4 +119,162 @@ test "a merge that would have too many readings to count fails, and changes noth
   before = answers(tracker)
   expect tracker.merge(tracker.duplicate()) fails TooManyReadings {}
   expect answers(tracker) == before
+}
+
+test "a merge gives the same answers whichever tracker takes in the other" (
+  max_keys: Room,
+  parts: (List<Burst>, List<Burst>, List<Burst>),
+) {
+  // One side has been merged before, so that its rows may have been raised.
+  var first = tracker_of(max_keys, parts.0), second = tracker_of(max_keys, parts.1)
+  second.merge(tracker_of(max_keys, parts.2))
+
+  var other_way = second.duplicate()
+  other_way.merge(first)
+  first.merge(second)
+  expect answers(first) == answers(other_way)
+}
+
+test "merging with an empty tracker changes no answer, then or later" (
+  max_keys: Room,
+  earlier: List<Burst>,
+  later: List<Burst>,
+) {
+  var alone = tracker_of(max_keys, earlier)
+  var merged = merged_either_way(alone.duplicate(), tracker_of(max_keys, []))
+  expect answers(merged) == answers(alone)
+
+  add_bursts(edit alone, later)
+  add_bursts(edit merged, later)
+  expect answers(merged) == answers(alone)
+}
+
+// A server takes some readings, and is then merged with the running total, which takes some more.
+// The two can each have been merged before, since a server may take in the total first.
+data Round { on_server: List<Burst>, takes_total: Bool, on_total: List<Burst> }
+
+// A tracker, beside a model of it and every reading that it has had.
+type Checked { tracker: Tracker, model: Model, readings: List<Reading> = [] }
+
+fn Checked.new(max_keys: Size) -> Checked {
+  Checked { tracker: tracker_with(max_keys, []), model: Model { max_keys } }
+}
+
+fn Checked.add(edit self, bursts: [Burst]) {
+  for burst in bursts {
+    for value in burst.values {
+      @tracker.add(burst.key(), value)
+      @model.add(burst.key(), value, keys_after: @tracker.summaries.keys())
+      @readings.push(Reading { key: burst.key(), value })
+    }
+  }
+}
+
+fn Checked.merge(edit self, other: Checked) {
+  @tracker.merge(other.tracker)
+  @model.merge(other.model)
+  @readings.extend(other.readings)
+}
+
+// Calls `check` after each merge, and after the readings that follow it.
+fn play(max_keys: Size, rounds: [Round], check: fn(Checked)) {
+  var total = Checked.new(max_keys)
+  for at, round in rounds {
+    var server = Checked.new(max_keys)
+    server.add(round.on_server)
+
+    // This doubles the readings, so only the first few rounds do it.
+    if round.takes_total and at < 4 { server.merge(total) }
+    total.merge(server)
+    check(total)
+    total.add(round.on_total)
+    check(total)
+  }
+}
+
+test "merged trackers match a plain model of the ticket's rules" (
+  max_keys: Room,
+  rounds: List<Round>,
+) {
+  play(max_keys, rounds, checked => {
+    Checked { tracker, model, .. } = checked
+    for key in crowded_keys {
+      if model.own.get(key) is some(own) {
+        summary = tracker.summaries[key]
+        expect summary.histogram.counts == counts_of(own.values)
+        expect summary.max_missed == own.max_missed
+        expect summary.missed_within.map(range => (range.low, range.high)) == own.within
+      } else {
+        expect not tracker.summaries.has(key)
+        expect tracker.percentile(key, 99).map(range => (range.low, range.high)) == model.span(key)
+      }
+    }
+
+    expect tracker.remainder.counts == counts_of(model.rest.map(taken => taken.1))
+    expect tracker.over(50, limit: -1).others
+      == if model.rest.is_empty() { :not_over } else { :possibly_over(model.highest_tally()) }
+  })
+}
+
+fn counts_of(values: [Int]) -> List<Int> {
+  var counts = List.filled(6, 0)
+  for value in values {
+    counts[[10, 20, 30, 40, 500].count(edge => edge < value)] += 1
+  }
+
+  counts
+}
+
+test "however trackers are merged, no reading is lost, and no answer is false" (
+  max_keys: Room,
+  rounds: List<Round>,
+) {
+  play(max_keys, rounds, checked => {
+    Checked { tracker, readings, .. } = checked
+    expect tracker.count == readings.size and tracker.summaries.size <= max_keys
+    for bucket, count in counts_of(readings.map(reading => reading.value)) {
+      own = tracker.summaries.values().sum(summary => summary.histogram.counts[bucket])
+      expect own + tracker.remainder.counts[bucket] == count
+    }
+
+    for key in crowded_keys {
+      values = readings.filter(reading => reading.key == key).map(reading => reading.value)
+      if tracker.summaries.get(key) is some(summary) {
+        expect 0 <= values.size - summary.histogram.count <= summary.max_missed
+        expect summary.max_missed * max_keys <= readings.size
+      } else if not values.is_empty() {
+        expect tracker.over(50, limit: -1).others is :possibly_over(most)
+          and values.size <= most
+          and most * max_keys <= readings.size
+      }
+
+      for per_mille in [0, 500, 900, 1000] {
+        truth = true_percentile(values, per_mille) else continue
+        expect tracker.percentile(key, Percentile.units(per_mille * 1000)) is some(range)
+          and range.low <= truth <= range.high
+      }
+    }
+  })
+}
+
+test "a slower reading in one tracker never moves the merged top of a key with another tally" (
+  max_keys: Room,
+  first: List<Burst>,
+  second: List<Burst>,
+  later: List<Burst>,
+) {
+  var usual = tracker_of(max_keys, first), slower = tracker_of(max_keys, first)
+  usual.add(crowded_keys[0], 5)
+  slower.add(crowded_keys[0], 30_000)
+  usual.merge(tracker_of(max_keys, second))
+  slower.merge(tracker_of(max_keys, second))
+  add_bursts(edit usual, later)
+  add_bursts(edit slower, later)
+
+  for key in crowded_keys[3..] {
+    for percent in [0, 50, 99, 100] {
+      expect slower.percentile(key, Percentile(percent))?.high
+        == usual.percentile(key, Percentile(percent))?.high
+    }
+  }
 }

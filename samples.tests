@@ -1,5 +1,6 @@
 // Trackers and comparisons that the tests of merging and saving share.
 
+import xxh
 import ./busykeys { Buckets, Over, Percentile, Range, Row, Tracker, budget_for }
 
 pub fn ticket_buckets() -> Buckets { Buckets.of([10, 20, 30, 40, 500]) }
@@ -17,7 +18,43 @@ pub fn case_2() -> Tracker {
   tracker
 }
 
-const keys: List<Text> = ["acme", "bolt", "quiet"]
+pub type Room = Int where 1 <= it <= 4
+pub type Value = Int where 0 <= it <= 50
+pub type Name = a | b | c | d | e | f
+
+// A key for each Name. With room for up to four keys, three of them share one tally, two share
+// another, and the last has its own.
+pub const crowded_keys: List<Text> = keys_in_tally(0, 3) + keys_in_tally(1, 2) + keys_in_tally(2, 1)
+
+fn keys_in_tally(tally: u64, wanted: Size) -> List<Text> {
+  var found = List<Text>(), id = 0
+  while found.size < wanted {
+    // Trackers with 32, 64, 96 or 128 tallies all divide this one's keys alike.
+    if xxh.xxh64("k{id}") % 384 == tally { found.push("k{id}") }
+    id += 1
+  }
+
+  found
+}
+
+// Some readings of one key in a row.
+pub data Burst { name: Name, values: List<Value> }
+
+pub fn Burst.key(self) -> Text { crowded_keys[Int(@name)] }
+
+pub fn add_bursts(edit tracker: Tracker, bursts: [Burst]) {
+  for burst in bursts {
+    for value in burst.values { tracker.add(burst.key(), value) }
+  }
+}
+
+pub fn tracker_of(max_keys: Size, bursts: [Burst]) -> Tracker {
+  var tracker = tracker_with(max_keys, [])
+  add_bursts(edit tracker, bursts)
+  tracker
+}
+
+const keys: List<Text> = crowded_keys + ["acme", "bolt", "quiet"]
 
 // All that a caller can ask a tracker, for a few percentiles.
 pub data Answers {
