@@ -1,5 +1,6 @@
 // How values are divided into buckets. Every histogram of a tracker has the same ones.
 
+import ./envelope { BadBytes, Reader, Writer }
 import ./percentiles { count_up_to }
 
 // Each edge is the largest value of a bucket, and one more bucket has everything above the last
@@ -70,6 +71,22 @@ pub fn Buckets.find(self, value: Int) -> Size {
   claim every bucket in 0..=@edges.size { @holds(bucket, value) == (bucket == result) }
 
   @edges.partition_point(edge => edge < value)
+}
+
+internal fn Buckets.write_edges(self, edit writer: Writer) {
+  for edge in @edges.value { writer.put_int(edge) }
+}
+
+internal fn Buckets.read_edges(edit reader: Reader, count: Size) -> Buckets fails BadBytes {
+  var edges = List<Int>()
+  edges.reserve(count)
+  for _ in 0..count {
+    edge = reader.int()
+    if edges.last() is some(previous) and edge <= previous { fail :damaged }
+    edges.push(edge)
+  }
+
+  Buckets { edges: Frozen.of(edges) }
 }
 
 pub spec fn Buckets.holds(self, bucket: Int, value: Int) -> Bool {

@@ -1,4 +1,5 @@
 import sim
+import ./envelope
 
 test "an edge is the largest value of its bucket" {
   buckets = Buckets.of([10, 20])
@@ -38,4 +39,19 @@ test "no growing bucket is wider than its percent" (from: u16, span: u32, extra:
   for at in 1..edges.size {
     expect edges[at] * 100 <= (edges[at - 1] + 1) * (100 + percent)
   }
+}
+
+test "edges read back as they were written, and are refused unless they rise" (edges: List<Int>) {
+  bytes = envelope.seal((edit writer) => Buckets.of(edges).write_edges(edit writer))
+  var reader = envelope.open(bytes)
+  expect Buckets.read_edges(edit reader, Set.of(edges).size).edges == Buckets.of(edges).edges
+
+  second = each(6, 7)
+  unsorted = envelope.seal((edit writer) => {
+    writer.put_int(7)
+    writer.put_int(second)
+  })
+
+  reader = envelope.open(unsorted)
+  expect Buckets.read_edges(edit reader, 2) fails :damaged
 }

@@ -1,7 +1,8 @@
 // A histogram of a fixed size, which can say between which values any rank lies.
 
 import ./buckets { Buckets, counts_add_up }
-import ./percentiles { Percentile, Range, brackets, count_up_to, rank_of }
+import ./envelope { BadBytes, Reader, Writer }
+import ./percentiles { Percentile, Range, brackets, count_up_to, rank_of, read_range, write_range }
 
 // `counts` has a number for each bucket. `values` is every value that was counted, which only the
 // proofs can see, so it takes no memory.
@@ -98,6 +99,47 @@ internal fn Histogram.at_rank(self, rank: Int) -> Range {
   low = if bucket == 0 { @lowest } else { max(@buckets.edges[bucket - 1] + 1, @lowest) }
   high = if @buckets.edges.get(bucket) is some(edge) { min(edge, @highest) } else { @highest }
   Range { low, high }
+}
+
+// Writes the extremes, and the counts of the buckets from the lowest's to the highest's.
+internal fn Histogram.write(self, edit writer: Writer) {
+  write_range(edit writer, @extremes())
+  span = @extremes() else return
+  for bucket in @buckets.find(span.low)..=@buckets.find(span.high) {
+    writer.put_int(@counts[bucket])
+  }
+}
+
+// The values weren't saved, so this counts stand-ins: the lowest, and then the largest that each
+// bucket could have had. Whatever the bytes say, the result is the histogram of some real values.
+internal fn Histogram.read(edit reader: Reader, buckets: Buckets) -> Histogram fails BadBytes {
+  var histogram = Histogram.new(buckets)
+  span = read_range(edit reader) else return histogram
+  (first, last) = (buckets.find(span.low), buckets.find(span.high))
+  histogram.add(span.low)
+  for bucket in first..=last {
+    already = Int(bucket == first)
+    times = reader.int_within(already, Int.max_value() - histogram.count + already) - already
+    if times == 0 { continue }
+    histogram.add_times(times, if bucket == last { span.high } else { buckets.edges[bucket] })
+  }
+
+  if histogram.extremes() != span { fail :damaged }
+  histogram
+}
+
+fn Histogram.add_times(edit self, times: Int, value: Int) {
+  proved require times >= 1
+
+  @counts[@buckets.find(value)] += times
+  @count += times
+  @lowest = min(@lowest, value)
+  @highest = max(@highest, value)
+  @values = proof_only(@values + repeated(value, times))
+}
+
+spec fn repeated(value: Int, times: Int) -> [Int] {
+  if times <= 0 { [] } else { repeated(value, times - 1) + [value] }
 }
 
 pub spec fn Histogram.has_all(self, values: [Int]) -> Bool {

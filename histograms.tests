@@ -1,3 +1,5 @@
+import ./envelope
+
 fn histogram_of(edges: [Int], values: [Int]) -> Histogram {
   var histogram = Histogram.new(Buckets.of(edges))
   for value in values { histogram.add(value) }
@@ -40,4 +42,38 @@ test "absorbing is like adding each value" (edges: List<Int>, first: List<Int>, 
   direct = histogram_of(edges, first + second)
   expect merged.counts == direct.counts and merged.count == direct.count
   expect merged.extremes() == direct.extremes()
+}
+
+fn read_from(numbers: [Int], edges: [Int]) -> Histogram {
+  bytes = envelope.seal((edit writer) => {
+    for number in numbers { writer.put_int(number) }
+  })
+
+  var reader = envelope.open(bytes)
+  Histogram.read(edit reader, Buckets.of(edges))
+}
+
+test "a histogram reads back as it was written" (edges: List<Int>, values: List<Int>) {
+  written = histogram_of(edges, values)
+  bytes = envelope.seal((edit writer) => written.write(edit writer))
+  var reader = envelope.open(bytes)
+  found = Histogram.read(edit reader, written.buckets)
+  expect found.counts == written.counts and found.count == written.count
+  expect found.extremes() == written.extremes() and reader.rest.is_empty()
+}
+
+test "counts that no values could give are refused" {
+  expect read_from([1, 5, 25, 1, 0, 2], [10, 20]).counts == [1, 0, 2]
+
+  most = Int.max_value()
+  numbers: List<Int> = each(
+    [1, 25, 5, 1, 0, 2],  // The lowest is above the highest.
+    [1, 5, 25, 0, 1, 2],  // The lowest's bucket is empty.
+    [1, 5, 25, 1, 2, 0],  // So is the highest's.
+    [1, 5, 6, 1],         // One value is both 5 and 6.
+    [1, 5, 25, 1, -1, 2],
+    [1, 5, 25, most, 0, 1],
+  )
+
+  expect read_from(numbers, [10, 20]) fails :damaged
 }

@@ -1,5 +1,7 @@
 // What a percentile is, and what a range around one says about a limit.
 
+import ./envelope { BadBytes, Reader, Writer }
+
 // A percentile from 0 to 100, such as 99 or 99.9. It's exact, since as a float 99.9% of 1,000
 // readings would round up to all of them.
 pub type Percentile = Decimal(4) where 0 <= it <= 100
@@ -14,6 +16,19 @@ Range is Shown {
   fn text(self) -> Text {
     if @low == @high { "{@low}" } else { "{@low} to {@high}" }
   }
+}
+
+internal fn write_range(edit writer: Writer, range: Range?) {
+  present = range else return writer.put_int(0)
+  writer.put_int(1)
+  writer.put_int(present.low)
+  writer.put_int(present.high)
+}
+
+internal fn read_range(edit reader: Reader) -> Range? fails BadBytes {
+  if reader.int_within(0, 1) == 0 { return none }
+  low = reader.int()
+  Range { low, high: reader.int_within(low, Int.max_value()) }
 }
 
 pub type Verdict = certainly_over | possibly_over | not_over

@@ -2,9 +2,11 @@
 // readings that came before.
 
 import ./buckets { Buckets }
+import ./envelope { BadBytes, Reader, Writer }
 import ./histograms { Histogram }
 import ./percentiles {
   Percentile, Range, bracket_has_percentile, count_up_to, is_percentile, is_rank, rank_of, reaches,
+  read_range, write_range,
 }
 
 // The key may have had anything from 0 to `max_missed` readings before its histogram began. They
@@ -85,6 +87,18 @@ pub fn Summary.percentile(self, percentile: Percentile) -> Range? {
   proof reached_above(self, percentile, rank, high)
   proof bracket_has_percentile(@readings(), percentile, Range { low, high })
   Range { low, high }
+}
+
+internal fn Summary.write(self, edit writer: Writer) {
+  @histogram.write(edit writer)
+  writer.put_int(@max_missed)
+  write_range(edit writer, @missed_within)
+}
+
+internal fn Summary.read(edit reader: Reader, buckets: Buckets) -> Summary fails BadBytes {
+  histogram = Histogram.read(edit reader, buckets)
+  max_missed = reader.int_within(0, Int.max_value() - histogram.count)
+  Summary { histogram, max_missed, missed_within: read_range(edit reader), missed: proof_only([]) }
 }
 
 // All of the key's readings, in the order that they came.

@@ -1,3 +1,4 @@
+import ./envelope
 import ./plain { true_percentile }
 
 // Each value from 0 to 100 has its own bucket, so only missed readings widen a range.
@@ -36,6 +37,15 @@ test "missed readings with no range don't widen a percentile" {
   var summary = summary_of([1, 2, 3], 0, none)
   summary.add_missed(50, none, proof_only([]))
   expect summary.max_missed == 50 and summary.percentile(50) == Range { low: 2, high: 2 }
+}
+
+test "a summary reads back as it was written" {
+  written = summary_of([1, 2, 90], 4, each(none, Range { low: -7, high: 900 }))
+  bytes = envelope.seal((edit writer) => written.write(edit writer))
+  var reader = envelope.open(bytes)
+  found = Summary.read(edit reader, written.histogram.buckets)
+  expect found.histogram.counts == written.histogram.counts and reader.rest.is_empty()
+  expect found.max_missed == 4 and found.missed_within == written.missed_within
 }
 
 type Value = Int where 0 <= it <= 100

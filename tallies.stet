@@ -3,6 +3,8 @@
 // never too low.
 
 import xxh
+import ./envelope { BadBytes, Reader, Writer }
+import ./percentiles { Range }
 
 pub data Tally { count: Int = 0, slowest: Int = Int.min_value() }
 
@@ -51,6 +53,28 @@ pub fn Tallies.highest_count(self) -> Int {
   var highest = 0
   for tally in @counters { highest = max(highest, tally.count) }
   highest
+}
+
+pub fn Tallies.write(self, edit writer: Writer) {
+  for tally in @counters {
+    writer.put_int(tally.count)
+    if tally.count > 0 { writer.put_int(tally.slowest) }
+  }
+}
+
+// Reads the tallies of a remainder whose readings are all `within` a range, or that has none.
+pub fn Tallies.read(edit reader: Reader, size: Size, within: Range?) -> Tallies fails BadBytes {
+  require size >= 1
+
+  var counters = List.filled(size, Tally {})
+  for at in 0..size {
+    count = reader.int_within(0, Int.max_value())
+    if count == 0 { continue }
+    span = within else fail :damaged
+    counters[at] = Tally { count, slowest: reader.int_within(span.low, span.high) }
+  }
+
+  Tallies { counters }
 }
 
 pub spec fn Tallies.are_shared(self, key: Str, other: Str) -> Bool {

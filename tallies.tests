@@ -1,3 +1,5 @@
+import ./envelope
+
 test "keys that share a counter share its highest count and its slowest reading" {
   var tallies = Tallies.new(1)
   tallies.raise("a", count: 5, slowest: -20)
@@ -35,4 +37,17 @@ test "absorbing adds each tally's counts, and keeps its larger slowest" {
   expect ours.get("theirs") == Tally { count: 1, slowest: -40 }
   expect ours.get("neither") == Tally {}
   expect ours.highest_count() == 5
+}
+
+test "tallies read back as they were written, if their slowest is among the remainder's readings" {
+  var written = Tallies.new(10)
+  written.raise("a", count: 300, slowest: -20)
+  bytes = envelope.seal((edit writer) => written.write(edit writer))
+
+  var reader = envelope.open(bytes)
+  expect Tallies.read(edit reader, 10, Range { low: -20, high: -20 }).counters == written.counters
+
+  reader = envelope.open(bytes)
+  within: Range? = each(none, Range { low: -19, high: 0 }, Range { low: -30, high: -21 })
+  expect Tallies.read(edit reader, 10, within) fails :damaged
 }
