@@ -27,7 +27,15 @@ BudgetTooSmall is Shown {
 
 // Returns the smallest budget that has room for this many keys.
 pub fn bytes_for(keys: Size, buckets: Buckets, max_key_bytes: Size) -> Int {
-  shared_bytes(buckets, max_key_bytes) + keys * bytes_per_key(buckets, max_key_bytes)
+  shared_bytes(buckets.count(), max_key_bytes)
+    + keys * bytes_per_key(buckets.count(), max_key_bytes)
+}
+
+// The same for a tracker that's only been described, before its buckets take any memory. It's none
+// if no budget could be that large.
+pub fn checked_bytes_for(keys: Size, edges: Size, max_key_bytes: Size) -> Int? {
+  for_keys = try keys.checked_mul(bytes_per_key(edges + 1, max_key_bytes))
+  for_keys.checked_add(shared_bytes(edges + 1, max_key_bytes))
 }
 
 // Returns the most keys that fit in a budget.
@@ -40,17 +48,18 @@ pub fn keys_for(budget_bytes: Int, buckets: Buckets, max_key_bytes: Size) -> Siz
 
   needed_bytes = bytes_for(1, buckets, max_key_bytes)
   if budget_bytes < needed_bytes { fail BudgetTooSmall { budget_bytes, needed_bytes } }
-  (budget_bytes - shared_bytes(buckets, max_key_bytes)) / bytes_per_key(buckets, max_key_bytes)
+  (budget_bytes - shared_bytes(buckets.count(), max_key_bytes))
+    / bytes_per_key(buckets.count(), max_key_bytes)
 }
 
 // The remainder and the edges each have a number for every bucket. There's also room for a spare
 // key, since removing one from the map takes a copy of it.
-fn shared_bytes(buckets: Buckets, max_key_bytes: Size) -> Int {
-  tracker_bytes + 2 * block_bytes(buckets.count() * int_bytes) + block_bytes(max_key_bytes)
+fn shared_bytes(bucket_count: Int, max_key_bytes: Size) -> Int {
+  tracker_bytes + 2 * block_bytes(bucket_count * int_bytes) + block_bytes(max_key_bytes)
 }
 
-fn bytes_per_key(buckets: Buckets, max_key_bytes: Size) -> Int {
-  block_bytes(buckets.count() * int_bytes)
+fn bytes_per_key(bucket_count: Int, max_key_bytes: Size) -> Int {
+  block_bytes(bucket_count * int_bytes)
     + block_bytes(max_key_bytes)
     + block_bytes(entry_bytes + counters_per_key * counter_bytes)
 }

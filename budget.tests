@@ -20,3 +20,14 @@ test "a budget without room for one key says what it needs" {
     needed_bytes: needed,
   }
 }
+
+test "a described tracker needs the same budget as a real one, unless no budget is enough" (
+  keys: u16,
+  max_key_bytes: u8,
+  edges: List<Int>,
+) {
+  buckets = Buckets.of(edges)
+  expect checked_bytes_for(keys, buckets.edges.size, max_key_bytes)
+    == bytes_for(keys, buckets, max_key_bytes)
+  expect checked_bytes_for(1000, buckets.edges.size, max_key_bytes: 1 << 56) is none
+}

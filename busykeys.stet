@@ -2,15 +2,17 @@
 
 pub module
 
-part merging
+part merging, saving
 
 import ./buckets
 import ./budget
+import ./envelope { Reader, Writer }
 import ./histograms
 import ./percentiles { is_percentile }
 import ./summaries
 import ./tallies { Tallies, Tally }
 
+pub type BadBytes = envelope.BadBytes
 pub type Buckets = buckets.Buckets
 pub type BudgetTooSmall = budget.BudgetTooSmall
 pub type Histogram = histograms.Histogram
