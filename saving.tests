@@ -97,3 +97,114 @@ test "a tracker with as many readings as an Int can count can be saved" {
 
   expect answers(Tracker.load(tracker.save(), least_budget())) == answers(tracker)
 }
+
+// A body as the numbers that it's made of. Each byte of an ASCII key reads as one number too.
+fn numbers_in(bytes: [u8]) -> List<Int> {
+  var reader = envelope.open(bytes), numbers = List<Int>()
+  while not reader.rest.is_empty() { numbers.push(reader.int()) }
+  numbers
+}
+
+fn forge(numbers: [Int]) -> List<u8> {
+  envelope.seal((edit writer) => {
+    for number in numbers { writer.put_int(number) }
+  })
+}
+
+// Whatever loads has to fit its budget, and to stand every query, a merge and more readings.
+fn try_forgery(numbers: [Int]) {
+  bytes = forge(numbers)
+  budget_bytes = budget_for(4, ticket_buckets())
+  var tracker = Tracker.load(bytes, budget_bytes) catch _ { return }
+  expect budget_for(tracker.max_keys, tracker.remainder.buckets, tracker.max_key_bytes)
+    <= budget_bytes
+  expect tracker.summaries.size <= tracker.max_keys
+  expect tracker.summaries.all((key, _) => key.size <= tracker.max_key_bytes)
+  expect answers(Tracker.load(tracker.save(), budget_bytes)) == answers(tracker)
+
+  tracker.merge(tracker.duplicate()) catch TooManyReadings(_) { return }
+  if tracker.count < Int.max_value() { tracker.add("", 1) }
+  _ = answers(tracker)
+}
+
+const awkward: List<Int> = [
+  0,
+  1,
+  2,
+  3,
+  -1,
+  64,
+  1 << 32,
+  1 << 56,
+  1 << 62,
+  Int.max_value(),
+  Int.min_value(),
+]
+
+test "no one forged number makes loading or a query panic" {
+  var tracker = tracker_with(2, [("acme", 10), ("acme", 35), ("bolt", 20), ("quiet", 600)])
+  tracker.merge(tracker_with(2, [("quiet", 15), ("acme", 5), ("bolt", 40), ("bolt", 40)]))
+  numbers = numbers_in(tracker.save())
+  expect forge(numbers) == tracker.save()
+
+  for at in 0..numbers.size {
+    try_forgery(numbers[..at])
+    try_forgery(numbers[..at] + numbers[at + 1..])
+    for number in awkward + [Int.max_value() - 7, numbers[at] + 1, numbers[at] - 1] {
+      try_forgery(numbers[..at] + [number] + numbers[at + 1..])
+    }
+  }
+}
+
+test "nor do several" (max_keys: Room, bursts: List<Burst>, changes: List<(u16, u8)>) {
+  var numbers = numbers_in(tracker_of(max_keys, bursts).save())
+  for (at, choice) in changes {
+    was = copy numbers
+    numbers[Int(at) % numbers.size] = awkward[Int(choice) % awkward.size]
+    try_forgery(numbers)
+
+    // Only a change that's accepted is kept, so that the forgery gets stranger and still loads.
+    _ = Tracker.load(forge(numbers), 100_000) catch _ { numbers = was }
+  }
+}
+
+// A tracker with room for two keys of one byte, no edges, and only readings of 5. Each row is a key
+// with its counted and its possibly missed readings.
+fn forged_with(in_remainder: Int, first_tally: Int, rows: [(Int, Int, Int)]) -> List<u8> {
+  var numbers: List<Int> = [2, 1, 0, 1, 5, 5, in_remainder, first_tally, 5]
+  numbers.grow_by(63, 0)
+  numbers.push(rows.size)
+  for (key, counted, max_missed) in rows {
+    numbers.extend([1, key])
+    if counted == 0 { numbers.push(0) } else { numbers.extend([1, 5, 5, counted]) }
+    numbers.extend([max_missed, 0])
+  }
+
+  forge(numbers)
+}
+
+test "forged rows that no readings could give are refused" {
+  expect Tracker.load(forged_with(4, 2, [(1, 1, 1), (2, 5, 2)]), 100_000).count == 10
+
+  bytes = match each(0..8) {
+    0 => forged_with(4, 2, [(1, 2, 0), (1, 2, 0)])  // A key comes twice.
+    1 => forged_with(4, 2, [(1, 2, 0), (2, 2, 0), (3, 2, 0)])  // There's no room for the last.
+    2 => forged_with(4, 2, [(1, 0, 2), (2, 2, 0)])  // A histogram is empty.
+    3 => forged_with(4, 2, [(1, 1, 0), (2, 2, 0)])  // A row is below a tally.
+    4 => forged_with(4, 2, [(1, 9, 3), (2, 9, 2)])  // More were missed than the remainder has.
+    5 => forged_with(4, 1, [(1, 1, 4), (2, 1, 0)])  // A key missed over half of the readings.
+    6 => forged_with(4, 3, [])  // A tally has over half of them.
+    else => forged_with(4, 2, [(1, Int.max_value() - 5, 0), (2, 2, 0)])
+  }
+
+  expect Tracker.load(bytes, 100_000) fails BadBytes.damaged
+}
+
+test "a body with more at its end is refused, even with a good checksum" {
+  expect Tracker.load(forge(numbers_in(case_2().save()) + [0]), 100_000) fails BadBytes.damaged
+}
+
+test "a few forged bytes can't ask for a huge tracker, even from a huge budget" {
+  numbers: List<Int> = each([1 << 40, 64, 0], [1, 64, 1 << 40])
+  expect Tracker.load(forge(numbers + List.filled(100, 0)), Int.max_value()) fails BadBytes.damaged
+}
