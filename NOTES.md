@@ -1,7 +1,12 @@
 # Notes
 
 ## Open questions
-None.
+1. Should a budget hold fewer keys when each histogram or key takes 4 to 16 KB, which is 512 to 2,047
+   edges, or a `max_key_bytes` of that size? In a program with tasks, the allocator packs some of
+   those sizes so loosely that a tracker takes up to 3% more than its budget, against rule 7. That
+   was so before merging, and the ticket says that a budget holds as many keys, so it's unchanged.
+   The cure is for `block_bytes` in budget.stet to add a third for those sizes, and not a quarter.
+   Such trackers would hold up to 6% fewer keys, and saved ones would need a larger budget to load.
 
 ## Rules that must always hold
 These hold however trackers are merged, saved and loaded, and cover the readings of them all. Bytes

@@ -67,7 +67,7 @@ fn combine(first: Tracker, second: Tracker) -> Tracker {
   ranked = rank_keys(first, second)
   staying = min(ranked.size, first.max_keys)
 
-  var remainder = first.remainder, tallies = first.tallies
+  var remainder = copy first.remainder, tallies = copy first.tallies
   remainder.absorb(second.remainder)
   tallies.absorb(second.tallies)
   for leaving in ranked[staying..] {

@@ -1,7 +1,9 @@
+import sim
 import ./model { Model }
 import ./plain { true_percentile }
 import ./samples {
-  Burst, Room, add_bursts, answers, case_2, crowded_keys, ticket_buckets, tracker_of, tracker_with,
+  Burst, Room, add_bursts, answers, case_2, crowded_keys, full_tracker, ticket_buckets, tracker_of,
+  tracker_with,
 }
 
 // Each of the ticket's merges is tried both ways round.
@@ -119,6 +121,28 @@ test "a merge that would have too many readings to count fails, and changes noth
   before = answers(tracker)
   expect tracker.merge(tracker.duplicate()) fails TooManyReadings {}
   expect answers(tracker) == before
+}
+
+test "a merge asks the heap for no more than one budget" {
+  buckets = each(Buckets.of([]), Buckets.growing(1, 60_000))
+  max_keys = each(1, 9, 129, 513)
+  max_key_bytes = each(4, 500)
+  var tracker = full_tracker(max_keys, buckets, max_key_bytes, first_id: max_keys)
+  other = full_tracker(max_keys, buckets, max_key_bytes, first_id: 0)
+
+  asked = sim.bytes_allocated(() => tracker.merge(other))
+  expect asked <= budget_for(max_keys, buckets, max_key_bytes)
+}
+
+test "a merged tracker with room to spare fills up without growing its map" {
+  var tracker = tracker_with(513, [("acme", 10)]), unmerged = tracker_with(513, [("acme", 10)])
+  tracker.merge(tracker_with(513, [("acme", 20)]))
+  expect sim.bytes_allocated(() => {
+    for id in 0..512 { tracker.add("{id}", 1) }
+  })
+    == sim.bytes_allocated(() => {
+      for id in 0..512 { unmerged.add("{id}", 1) }
+    })
 }
 
 test "a merge gives the same answers whichever tracker takes in the other" (

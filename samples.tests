@@ -54,6 +54,18 @@ pub fn tracker_of(max_keys: Size, bursts: [Burst]) -> Tracker {
   tracker
 }
 
+// A tracker whose keys are the next `max_keys` ids, each as long as it may be.
+pub fn full_tracker(
+  max_keys: Size,
+  buckets: Buckets,
+  max_key_bytes: Size,
+  first_id: Int,
+) -> Tracker {
+  var tracker = Tracker.new(budget_for(max_keys, buckets, max_key_bytes), buckets, max_key_bytes)
+  for id in first_id..first_id + max_keys { tracker.add(id.zero_pad(max_key_bytes), id) }
+  tracker
+}
+
 const keys: List<Text> = crowded_keys + ["acme", "bolt", "quiet"]
 
 // All that a caller can ask a tracker, for a few percentiles.

@@ -1,6 +1,7 @@
 import codec
+import sim
 import ./samples {
-  Burst, Room, add_bursts, answers, case_2, ticket_buckets, tracker_of, tracker_with,
+  Burst, Room, add_bursts, answers, case_2, full_tracker, ticket_buckets, tracker_of, tracker_with,
 }
 
 fn least_budget() -> Int { budget_for(1, ticket_buckets()) }
@@ -96,6 +97,39 @@ test "a tracker with as many readings as an Int can count can be saved" {
   }
 
   expect answers(Tracker.load(tracker.save(), least_budget())) == answers(tracker)
+}
+
+test "saving asks the heap for its bytes, and loading for a budget, or nothing if it can't fit" {
+  buckets = each(Buckets.of([]), Buckets.growing(1, 60_000))
+  max_keys = each(1, 9, 129, 513)
+  max_key_bytes = each(4, 500)
+  budget_bytes = budget_for(max_keys, buckets, max_key_bytes)
+  tracker = full_tracker(max_keys, buckets, max_key_bytes, first_id: 0)
+
+  var bytes = List<u8>()
+  for_saving = sim.bytes_allocated(() => { bytes = tracker.save() })
+  expect for_saving <= bytes.size + 16
+  expect sim.bytes_allocated(() => { _ = Tracker.load(bytes, budget_bytes) }) <= budget_bytes
+
+  var needed_bytes = 0
+  for_refusal = sim.bytes_allocated(() => {
+    _ = Tracker.load(bytes, budget_bytes - 1) catch TooLargeToLoad(refusal) {
+      needed_bytes = refusal.needed_bytes
+    }
+  })
+
+  expect needed_bytes == budget_bytes and for_refusal == 0
+}
+
+test "a loaded tracker with room to spare fills up without growing its map" {
+  var original = tracker_with(513, [("acme", 10)])
+  var loaded = Tracker.load(original.save(), 1_000_000)
+  expect sim.bytes_allocated(() => {
+    for id in 0..512 { loaded.add("{id}", 1) }
+  })
+    == sim.bytes_allocated(() => {
+      for id in 0..512 { original.add("{id}", 1) }
+    })
 }
 
 // A body as the numbers that it's made of. Each byte of an ASCII key reads as one number too.

@@ -63,8 +63,8 @@ fn all_layouts() -> List<Layout> {
 
 // Gives each place to a new key, round after round. If the keys shrink, a few of each length get so
 // many readings that they stay, and keep the allocator from reusing the pages around them.
-fn churn(edit tracker: Tracker, layout: Layout, edit key: Text, padding: Str) {
-  var id = 0, key_bytes = layout.max_key_bytes
+fn churn(edit tracker: Tracker, layout: Layout, edit key: Text, padding: Str, first_id: Int = 0) {
+  var id = first_id, key_bytes = layout.max_key_bytes
   for _ in 0..layout.rounds {
     for _ in 0..layout.max_keys {
       id += 1
@@ -92,12 +92,7 @@ fn is_within_budget(layout: Layout) -> Bool {
   var key = "k".repeat(layout.max_key_bytes)
   before = peak_bytes()
 
-  var trackers = List.filled_by(layout.trackers, _ => {
-    buckets = Buckets.of(edges)
-    budget_bytes = budget_for(layout.max_keys, buckets, layout.max_key_bytes)
-    Tracker.new(budget_bytes, buckets, layout.max_key_bytes)
-  })
-
+  var trackers = List.filled_by(layout.trackers, _ => new_tracker(layout, edges))
   for edit tracker in trackers { churn(edit tracker, layout, edit key, padding) }
   used = (peak_bytes() - before) / trackers.size
 
@@ -112,14 +107,75 @@ fn is_within_budget(layout: Layout) -> Bool {
   budget_bytes / 3 < used <= budget_bytes
 }
 
-// Measures the layout at a position, or with no argument, prints how many there are.
+fn new_tracker(layout: Layout, edges: [Int]) -> Tracker {
+  buckets = Buckets.of(edges)
+  Tracker.new(
+    budget_for(layout.max_keys, buckets, layout.max_key_bytes),
+    buckets,
+    layout.max_key_bytes,
+  )
+}
+
+// Each tracker is loaded from bytes, takes in others that each have their own keys and their own
+// copy of the edges, and then has its keys replaced. Beside the trackers, the process may hold the
+// one that's being taken in, and one more budget.
+fn is_within_budget_when_merged(layout: Layout) -> Bool {
+  edges = List.filled_by(layout.edges, edge => edge)
+  padding = "x".repeat(layout.max_key_bytes + 4_000_000)
+  var key = "k".repeat(layout.max_key_bytes)
+  brief = Layout { ..layout, rounds: 1 }
+
+  // The original stays, so that it can't lend the others its memory.
+  var original = new_tracker(layout, edges)
+  churn(edit original, brief, edit key, padding)
+  budget_bytes = budget_for(layout.max_keys, original.remainder.buckets, layout.max_key_bytes)
+  bytes = original.save()
+  before = peak_bytes()
+  var trackers = List.filled_by(layout.trackers, _ => Tracker.load(bytes, budget_bytes))
+  loaded = (peak_bytes() - before) / trackers.size
+
+  for edit tracker in trackers {
+    for round in 1..=3 {
+      var other = new_tracker(layout, edges)
+      churn(edit other, brief, edit key, padding, first_id: round * layout.max_keys)
+      tracker.merge(other)
+    }
+
+    churn(edit tracker, brief, edit key, padding, first_id: 4 * layout.max_keys)
+  }
+
+  merged = (peak_bytes() - before) / (trackers.size + 2)
+  Console.print(
+    "{loaded * 100 / budget_bytes}% loaded and {merged * 100 / budget_bytes}% merged: {layout}"
+  )
+
+  if original.remainder.buckets.edges.value != edges or bytes.is_empty() {
+    panic("they've changed")
+  }
+
+  // With tasks, blocks of these sizes can take 3% more than a budget allows for, in a tracker
+  // that's never merged too. It's the open question in NOTES.md.
+  is_underpaid = 4096 < layout.max_key_bytes <= 16_384
+  allowed = if is_underpaid { budget_bytes * 104 / 100 } else { budget_bytes }
+  max(loaded, merged) <= allowed and merged > budget_bytes / 3
+}
+
+// Measures the layout at a position, with `new` or `merged` trackers. With no arguments, it prints
+// how many layouts there are.
 pub fn run() -> u8 {
   layouts = all_layouts()
-  [argument] = Env.args() else {
+  [kind, argument] = Env.args() else {
     Console.print("{layouts.size}")
     return 0
   }
 
   at = argument.to_int() else panic("the argument is a layout's position")
-  if is_within_budget(layouts[at]) { 0 } else { 1 }
+  layout = layouts[at]
+  fits = if kind == "merged" {
+    is_within_budget_when_merged(layout)
+  } else {
+    is_within_budget(layout)
+  }
+
+  if fits { 0 } else { 1 }
 }

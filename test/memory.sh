@@ -11,15 +11,20 @@ measure_layouts() {
   status=0
   count=$("tmp/$1")
   for at in $(seq 0 $((count - 1))); do
-    report=$("tmp/$1" "$at") || { echo "FAILED in $1: $report"; status=1; }
+    report=$("tmp/$1" "$2" "$at") || { echo "FAILED in $1: $report"; status=1; }
   done
   return "$status"
 }
 
 failed=0
-measure_layouts with_tasks &
-measure_layouts plain || failed=1
-wait $! || failed=1
+jobs=""
+for program in plain with_tasks; do
+  for kind in new merged; do
+    measure_layouts "$program" "$kind" &
+    jobs="$jobs $!"
+  done
+done
+for job in $jobs; do wait "$job" || failed=1; done
 tmp/copied || failed=1
 tmp/fine_buckets || failed=1
 exit "$failed"
