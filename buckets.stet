@@ -78,6 +78,8 @@ internal fn Buckets.write_edges(self, edit writer: Writer) {
 }
 
 internal fn Buckets.read_edges(edit reader: Reader, count: Size) -> Buckets fails BadBytes {
+  claim if succeeds { result.edges.size == count }
+
   var edges = List<Int>()
   edges.reserve(count)
   for _ in 0..count {

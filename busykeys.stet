@@ -2,7 +2,7 @@
 
 pub module
 
-part merging, saving
+part merging, saving, proofs/merged
 
 import ./buckets
 import ./budget
@@ -30,7 +30,10 @@ pub const default_max_key_bytes = 64
 // Space-Saving.
 //
 // The keys before position `swept` are known to be above the bar, so each key is looked at once for
-// each height of the bar. `history` is every reading, which only the proofs can see.
+// each height of the bar.
+//
+// Only the proofs can see `history`, which is every reading so long as `has_history` is true. Bytes
+// don't hold the readings, so it's false for a loaded tracker, and for any that has taken one in.
 //
 // It's unique because a plain copy would drop the spare room in its keys and its map, and could
 // then outgrow the budget. `duplicate` keeps that room.
@@ -41,6 +44,7 @@ pub unique type Tracker {
   pub readonly remainder: Histogram,
   pub readonly count: Int = 0,
   pub readonly history: ProofOnly<List<Reading>> = proof_only([]),
+  pub readonly has_history: ProofOnly<Bool> = proof_only(true),
   tallies: Tallies,
   bar: Int = 0,
   swept: Size = 0,
@@ -59,59 +63,87 @@ pub unique type Tracker {
       and identical(@remainder.buckets, old @remainder.buckets)
   }
 
+  claim every method except [merge] { @has_history == old @has_history }
+
   // A key is promoted along with a reading, so it always has a range to report.
   claim every _, summary in @summaries { summary.histogram.count >= 1 }
 
   // The histograms and the remainder together count every reading exactly once.
-  claim @count == @history.size
   claim @count == @remainder.count + @summaries.values().sum(summary => summary.histogram.count)
-  claim every bucket in 0..@remainder.counts.size {
-    @remainder.counts[bucket]
-        + @summaries.values().sum(summary => summary.histogram.count_in(bucket))
-      == @history.count(reading => @remainder.buckets.holds(bucket, reading.value))
+  claim if @has_history { @count == @history.size }
+  claim if @has_history {
+    every bucket in 0..@remainder.counts.size {
+      @remainder.counts[bucket]
+          + @summaries.values().sum(summary => summary.histogram.count_in(bucket))
+        == @history.count(reading => @remainder.buckets.holds(bucket, reading.value))
+    }
   }
 
   // A key's summary accounts for all of its readings, and those that it missed are in the
   // remainder.
-  claim every key, summary in @summaries { summary.readings() == readings_of(@history, key) }
-  claim every _, summary in @summaries { @remainder.has_all(summary.missed) }
+  claim if @has_history {
+    every key, summary in @summaries { summary.readings() == readings_of(@history, key) }
+  }
+
+  claim if @has_history {
+    every _, summary in @summaries { @remainder.has_all(summary.missed) }
+  }
 
   // Any other key's readings are all in the remainder, and are no more than its tally.
-  claim every key: Text {
-    @summaries.has(key)
-      or (readings_of(@history, key).size <= @tallies.get(key).count
-        and @remainder.has_all(readings_of(@history, key)))
+  claim if @has_history {
+    every key: Text {
+      @summaries.has(key)
+        or (readings_of(@history, key).size <= @tallies.get(key).count
+          and @remainder.has_all(readings_of(@history, key)))
+    }
   }
 
   // None of a key's readings in the remainder is above its tally's slowest, which is there too.
-  claim every key, summary in @summaries {
-    every value in summary.missed { value <= @tallies.get(key).slowest }
+  claim if @has_history {
+    every key, summary in @summaries {
+      every value in summary.missed { value <= @tallies.get(key).slowest }
+    }
   }
 
-  claim every key: Text {
-    @summaries.has(key)
-      or every value in readings_of(@history, key) { value <= @tallies.get(key).slowest }
+  claim if @has_history {
+    every key: Text {
+      @summaries.has(key)
+        or every value in readings_of(@history, key) { value <= @tallies.get(key).slowest }
+    }
   }
 
   claim every key: Text {
     @tallies.get(key) == Tally {}
-      or (@tallies.get(key).count > 0 and @remainder.values.has(@tallies.get(key).slowest))
+      or (@tallies.get(key).count > 0 and @remainder.spans(@tallies.get(key).slowest))
+  }
+
+  claim if @has_history {
+    every key: Text {
+      @tallies.get(key).count == 0 or @remainder.values.has(@tallies.get(key).slowest)
+    }
   }
 
   // What limits a key's uncounted readings came from a key that shares its tally.
-  claim every key: Text {
-    @tallies.get(key).count == 0 or @tally_has_had(key, @tallies.get(key).slowest)
+  claim if @has_history {
+    every key: Text {
+      @tallies.get(key).count == 0 or @tally_has_had(key, @tallies.get(key).slowest)
+    }
   }
 
-  claim every key, summary in @summaries {
-    if summary.missed_within is some(span) { @tally_has_had(key, span.high) }
+  claim if @has_history {
+    every key, summary in @summaries {
+      if summary.missed_within is some(span) { @tally_has_had(key, span.high) }
+    }
   }
 
   // The bar separates the two kinds of key.
-  claim every key: Text { @tallies.get(key).count <= @bar }
-  claim every _, summary in @summaries { summary.max_missed <= @bar <= summary.max_readings() }
+  claim @tallies.are_up_to(@bar)
+  claim every _, summary in @summaries { @bar <= summary.possible() }
   claim @swept <= @summaries.size
-  claim every position in 0..@swept { @summaries.value_at(position).max_readings() > @bar }
+  claim every position in 0..@swept { @summaries.value_at(position).possible() > @bar }
+
+  // No key is said to have missed more than one in `max_keys` of the readings.
+  claim every _, summary in @summaries { summary.max_missed * @max_keys <= @count }
 
   // It takes a reading for each place to raise the bar by one, so it stays low.
   claim @bar >= 0
@@ -138,7 +170,8 @@ pub fn Tracker.new(
 ) -> Tracker fails BudgetTooSmall {
   claim fails == (budget_bytes < budget_for(1, buckets, max_key_bytes))
   claim if succeeds {
-    result.history.size == 0
+    result.has_history
+      and result.history.size == 0
       and result.max_key_bytes == max_key_bytes
       and identical(result.remainder.buckets, buckets)
   }
@@ -188,7 +221,8 @@ fn Tracker.with_room(
 
 // Returns a separate tracker in the same state, which takes as much memory again.
 pub fn Tracker.duplicate(self) -> Tracker {
-  claim result.history == @history and identical(result.remainder, @remainder)
+  claim result.history == @history and result.has_history == @has_history
+  claim identical(result.remainder, @remainder)
   claim identical(result.summaries.entry_list(), @summaries.entry_list())
   claim result.max_keys == @max_keys
     and result.max_key_bytes == @max_key_bytes
@@ -210,6 +244,7 @@ pub fn Tracker.duplicate(self) -> Tracker {
     remainder: @remainder,
     count: @count,
     history: @history,
+    has_history: @has_history,
     tallies: @tallies,
     bar: @bar,
     swept: @swept,
@@ -265,7 +300,8 @@ fn Tracker.promote(edit self, key: Str, value: Int) {
     and @summaries.size < @max_keys
     and key.size <= @max_key_bytes
 
-  spec missed = readings_of(@history, key)
+  proof bar_is_low(self)
+  spec missed = @known_readings(key)
   var summary = Summary.new(@remainder.buckets, @bar, @span_in_remainder(key), proof_only(missed))
   summary.add(value)
   @summaries.put(copy_with_room(key, @max_key_bytes), summary)
@@ -348,16 +384,17 @@ pub fn Tracker.percentile(self, key: Str, percentile: Percentile) -> Range? {
   claim if not @summaries.has(key) and result is some(range) {
     @remainder.extremes() is some(everyone)
       and range.low == everyone.low
-      and @remainder.values.has(range.high)
+      and range.high <= everyone.high
+      and (not @has_history or @remainder.values.has(range.high))
   }
 
   // A key with no readings only gets a range if it could be one of those in the remainder.
-  claim if readings_of(@history, key).size == 0 and result is not none {
+  claim if @has_history and readings_of(@history, key).size == 0 and result is not none {
     @remainder.count > 0 and key.size <= @max_key_bytes
   }
 
   if @summaries.get(key) is some(summary) {
-    prove summary.readings() == readings_of(@history, key)
+    prove if @has_history { summary.readings() == readings_of(@history, key) }
     return summary.percentile(percentile)
   }
 
@@ -487,7 +524,7 @@ pub fn Tracker.over(self, percentile: Percentile, limit: Int) -> Over {
   // Other keys are only suspected if the remainder has a slow reading, and never a busy key.
   claim (result.others is :possibly_over(_)) == any value in @remainder.values { value > limit }
   claim if result.others is :possibly_over(most) {
-    most * @max_keys <= @history.size
+    most * @max_keys <= @count
       and every _, summary in @summaries { most <= summary.histogram.count + summary.max_missed }
   }
 
@@ -523,12 +560,13 @@ pub fn Tracker.over(self, percentile: Percentile, limit: Int) -> Over {
 // With room for k keys, a key that has more than one in k of the readings has a histogram, and no
 // key is said to have missed more than that share.
 pub proof fn busy_keys_are_tracked(tracker: Tracker, key: Str) {
-  claim if readings_of(tracker.history, key).size * tracker.max_keys > tracker.history.size {
+  claim if tracker.has_history
+      and readings_of(tracker.history, key).size * tracker.max_keys > tracker.history.size {
     tracker.summaries.has(key)
   }
 
   claim if tracker.summaries.get(key) is some(summary) {
-    summary.max_missed * tracker.max_keys <= tracker.history.size
+    summary.max_missed * tracker.max_keys <= tracker.count
   }
 
   bar_is_low(tracker)
@@ -537,7 +575,7 @@ pub proof fn busy_keys_are_tracked(tracker: Tracker, key: Str) {
 // A slow reading only casts doubt on keys that share its key's tally. A row has this same range, so
 // no key is listed as possibly over a limit unless one of those keys has had a reading over it.
 pub proof fn doubt_stays_in_its_tally(tracker: Tracker, key: Str, percentile: Percentile) {
-  claim if tracker.percentile(key, percentile) is some(range) {
+  claim if tracker.has_history and tracker.percentile(key, percentile) is some(range) {
     tracker.tally_has_had(key, range.high)
   }
 
@@ -582,7 +620,8 @@ pub spec fn is_busier(first: Row, second: Row) -> Bool {
 // Whether a row's range has its key's true percentile, and its counts have the true count between
 // them.
 pub spec fn Tracker.is_truthful(self, row: Row, percentile: Percentile) -> Bool {
-  row.counted <= readings_of(@history, row.key).size <= row.counted + row.max_missed
+  (not @has_history
+      or row.counted <= readings_of(@history, row.key).size <= row.counted + row.max_missed)
     and every truth: Int {
       if @is_true_percentile(row.key, percentile, truth) {
         row.range.low <= truth <= row.range.high
@@ -590,9 +629,13 @@ pub spec fn Tracker.is_truthful(self, row: Row, percentile: Percentile) -> Bool 
     }
 }
 
-// Whether `value` is this percentile of all the readings that the key has ever had.
+// Whether `value` is known to be this percentile of all the readings that the key has ever had.
 pub spec fn Tracker.is_true_percentile(self, key: Str, percentile: Percentile, value: Int) -> Bool {
-  is_percentile(readings_of(@history, key), percentile, value)
+  @has_history and is_percentile(readings_of(@history, key), percentile, value)
+}
+
+spec fn Tracker.known_readings(self, key: Str) -> [Int] {
+  if @has_history { readings_of(@history, key) } else { [] }
 }
 
 // The values of one key's readings, in the order that they came.

@@ -46,6 +46,8 @@ pub fn seal(write_body: fn(edit Writer)) -> List<u8> {
 
 // Returns a reader of the body, once the whole envelope has been checked.
 pub fn open(bytes: [u8]) -> Reader fails BadBytes {
+  claim succeeds == is_sealed(bytes)
+
   if not bytes.starts_with(signature) { fail :not_a_tracker }
   found = bytes.get(signature.size) else fail :damaged
   if found != version { fail :unknown_version(found) }
@@ -54,6 +56,32 @@ pub fn open(bytes: [u8]) -> Reader fails BadBytes {
   if end < body_at or bytes.le64(size_at) != u64(end - body_at) { fail :damaged }
   if bytes.le64(end) != crc.crc64(0, bytes[..end]) { fail :damaged }
   Reader { rest: bytes[body_at..end] }
+}
+
+pub spec fn is_sealed(bytes: [u8]) -> Bool {
+  end = bytes.size - checksum_bytes
+  end >= body_at
+    and bytes[..signature.size] == signature.bytes
+    and bytes[signature.size] == version
+    and bytes.le64(size_at) is some(size)
+    and size == end - body_at
+    and bytes.le64(end) == crc.crc64_of(0, bytes[..end])
+}
+
+// An envelope can't be opened once it's cut short, has more at the end, or has one byte changed.
+pub proof fn damage_shows(bytes: [u8], at: Int, byte: u8, more: [u8]) {
+  require is_sealed(bytes) and 0 <= at < bytes.size
+  claim not is_sealed(bytes[..at])
+  claim more.size == 0 or not is_sealed(bytes + more)
+  claim byte == bytes[at] or not is_sealed(bytes.with_item_at(at, byte)) by {
+    end = bytes.size - checksum_bytes
+    if at < end {
+      crc.crc64_shows_change(0, bytes[..end], at, byte)
+      prove bytes.with_item_at(at, byte)[..end] == bytes[..end].with_item_at(at, byte)
+    } else {
+      prove bytes.with_item_at(at, byte)[..end] == bytes[..end]
+    }
+  }
 }
 
 pub type Writer { is_measuring: Bool = false, size: Int = 0, bytes: List<u8> = [] }

@@ -113,6 +113,8 @@ internal fn Histogram.write(self, edit writer: Writer) {
 // The values weren't saved, so this counts stand-ins: the lowest, and then the largest that each
 // bucket could have had. Whatever the bytes say, the result is the histogram of some real values.
 internal fn Histogram.read(edit reader: Reader, buckets: Buckets) -> Histogram fails BadBytes {
+  claim if succeeds { identical(result.buckets, buckets) }
+
   var histogram = Histogram.new(buckets)
   span = read_range(edit reader) else return histogram
   (first, last) = (buckets.find(span.low), buckets.find(span.high))
@@ -139,11 +141,18 @@ fn Histogram.add_times(edit self, times: Int, value: Int) {
 }
 
 spec fn repeated(value: Int, times: Int) -> [Int] {
+  claim result.size == max(times, 0) and every other in result { other == value }
+
   if times <= 0 { [] } else { repeated(value, times - 1) + [value] }
 }
 
 pub spec fn Histogram.has_all(self, values: [Int]) -> Bool {
   every value in values { @values.has(value) }
+}
+
+// Whether `value` is from the smallest to the largest of the values.
+pub spec fn Histogram.spans(self, value: Int) -> Bool {
+  @count > 0 and @lowest <= value <= @highest
 }
 
 pub spec fn Histogram.count_in(self, bucket: Int) -> Int { @counts.get(bucket) else 0 }

@@ -37,9 +37,19 @@ TooManyReadings is Shown {
 // Takes in all of `other`'s readings, and leaves `other` as it was. While it runs, it takes up to
 // one more budget. If it fails, nothing changes.
 pub fn Tracker.merge(edit self, other: Tracker) fails Mismatch | TooManyReadings {
+  claim terminates
+  claim succeeds == (are_alike(old self, other) and old @count + other.count <= Int.max_value())
+  claim if fails { identical(self, old self) } else { @count == old @count + other.count }
+  claim if succeeds and old @has_history and other.has_history {
+    @has_history and @history == old @history + other.history
+  }
+
   differences = @differences_from(other)
   if not differences.is_empty() { fail Mismatch { differences } }
   if @count.checked_add(other.count) is none { fail TooManyReadings {} }
+
+  // Only a test can make a tracker whose room doesn't settle how many tallies it has.
+  if @tallies.counters.size != other.tallies.counters.size { panic("the tallies don't line up") }
 
   // Combining reorders the keys, and their order settles ties when one is demoted. An empty tracker
   // shouldn't change even that.
@@ -48,6 +58,8 @@ pub fn Tracker.merge(edit self, other: Tracker) fails Mismatch | TooManyReadings
 }
 
 fn Tracker.differences_from(self, other: Tracker) -> List<Difference> {
+  claim result.is_empty() == are_alike(self, other)
+
   var differences = List<Difference>()
   if @remainder.buckets.edges.value != other.remainder.buckets.edges.value {
     differences.push(:edges)
@@ -61,36 +73,38 @@ fn Tracker.differences_from(self, other: Tracker) -> List<Difference> {
   differences
 }
 
+pub spec fn are_alike(first: Tracker, second: Tracker) -> Bool {
+  identical(first.remainder.buckets, second.remainder.buckets)
+    and first.max_keys == second.max_keys
+    and first.max_key_bytes == second.max_key_bytes
+}
+
 // Returns a new tracker with the readings of both. It decides which keys stay before it makes any
 // histogram, so it never has more of them than there's room for.
 fn combine(first: Tracker, second: Tracker) -> Tracker {
+  proved require line_up(first, second)
+  claim line_up(first, result) and result.count == first.count + second.count
+  claim result.history == first.history + second.history
+  claim result.has_history == (first.has_history and second.has_history)
+
   ranked = rank_keys(first, second)
-  staying = min(ranked.size, first.max_keys)
+  cut = min(ranked.size, first.max_keys)
+  rest = Rest.of(first, second, leaving: ranked[cut..])
+  bar = rest.tallies.highest_count()
+  summaries = summaries_of(first, second, staying: ranked[..cut], bar)
 
-  var remainder = copy first.remainder, tallies = copy first.tallies
-  remainder.absorb(second.remainder)
-  tallies.absorb(second.tallies)
-  for leaving in ranked[staying..] {
-    first.demote_into(leaving, edit remainder, edit tallies)
-    second.demote_into(leaving, edit remainder, edit tallies)
-  }
-
-  bar = tallies.highest_count()
-  var summaries = Map<Text, Summary>()
-  summaries.reserve(first.max_keys)
-  for candidate in ranked[..staying] {
-    summary = combined_summary(first, second, candidate.key, bar)
-    summaries.put(copy_with_room(candidate.key, first.max_key_bytes), summary)
-  }
-
+  proof counts_are_kept(first, second, ranked, cut, rest, summaries, bar)
+  proof bar_stays_low(first, second, ranked, cut, rest, summaries, bar)
+  proof readings_are_kept(first, second, ranked, cut, rest, summaries, bar)
   Tracker {
     max_keys: first.max_keys,
     max_key_bytes: first.max_key_bytes,
     summaries,
-    remainder,
+    remainder: take rest.remainder,
     count: first.count + second.count,
     history: proof_only(first.history + second.history),
-    tallies,
+    has_history: proof_only(first.has_history and second.has_history),
+    tallies: take rest.tallies,
     bar,
   }
 }
@@ -100,13 +114,30 @@ data Candidate { key: Str, max_readings: Int }
 
 // Returns each candidate once, with the most possible readings first, and ties in key order.
 fn rank_keys(first: Tracker, second: Tracker) -> List<Candidate> {
+  claim is_ranking(first, second, result)
+
   var ranked = List<Candidate>()
   ranked.reserve(first.summaries.size + second.summaries.size)
   for key, _ in first.summaries {
+    invariant are_candidates(first, second, ranked)
+    invariant every candidate in ranked {
+      first.summaries.has(candidate.key) and not _rest.has(candidate.key)
+    }
+
+    invariant every done, _ in first.summaries { _rest.has(done) or is_among(done, ranked) }
+
     ranked.push(Candidate { key, max_readings: first.max_readings(key) + second.max_readings(key) })
   }
 
   for key, _ in second.summaries {
+    invariant are_candidates(first, second, ranked)
+    invariant every candidate in ranked {
+      first.summaries.has(candidate.key) or not _rest.has(candidate.key)
+    }
+
+    invariant every done, _ in first.summaries { is_among(done, ranked) }
+    invariant every done, _ in second.summaries { _rest.has(done) or is_among(done, ranked) }
+
     if first.summaries.has(key) { continue }
     ranked.push(Candidate { key, max_readings: first.max_readings(key) + second.max_readings(key) })
   }
@@ -117,6 +148,8 @@ fn rank_keys(first: Tracker, second: Tracker) -> List<Candidate> {
 
 // The most readings that a key may have had here, with or without a histogram.
 fn Tracker.max_readings(self, key: Str) -> Int {
+  claim result == @counted(key) + @max_missed(key)
+
   if @summaries.get(key) is some(summary) {
     summary.max_readings()
   } else {
@@ -124,16 +157,69 @@ fn Tracker.max_readings(self, key: Str) -> Int {
   }
 }
 
-// Adds the candidate's histogram, if it has one here, to a merged remainder and its tallies.
-fn Tracker.demote_into(self, leaving: Candidate, edit remainder: Histogram, edit tallies: Tallies) {
-  summary = @summaries.get(leaving.key) else return
+// What a merged tracker has for its keys without a histogram.
+type Rest { remainder: Histogram, tallies: Tallies }
+
+// Adds up the remainders and the tallies, and demotes the candidates that are leaving.
+fn Rest.of(first: Tracker, second: Tracker, leaving: [Candidate]) -> Rest {
+  proved require line_up(first, second) and are_candidates(first, second, leaving)
+  claim is_rest(first, second, leaving, result)
+
+  var rest = Rest { remainder: copy first.remainder, tallies: copy first.tallies }
+  rest.remainder.absorb(second.remainder)
+  rest.tallies.absorb(second.tallies)
+  for at, candidate in leaving {
+    invariant is_rest(first, second, leaving[..at], rest)
+
+    spec before = rest
+    rest.demote(candidate, first)
+    spec between = rest
+    rest.demote(candidate, second)
+    proof rest_after_demoting(first, second, leaving[..at], candidate, before, between, rest)
+    prove leaving[..at] + [candidate] == leaving[..at + 1]
+  }
+
+  rest
+}
+
+// Takes the candidate's histogram from one side, if it has one there.
+fn Rest.demote(edit self, candidate: Candidate, side: Tracker) {
+  proved require identical(@remainder.buckets, side.remainder.buckets)
+  proved require @tallies.size() == side.counters()
+  claim is_demotion(old self, self, candidate, side)
+
+  summary = side.summaries.get(candidate.key) else return
   counted = summary.histogram.extremes() else never
-  tallies.raise(leaving.key, count: leaving.max_readings, slowest: counted.high)
-  remainder.absorb(summary.histogram)
+  @tallies.raise(candidate.key, count: candidate.max_readings, slowest: counted.high)
+  @remainder.absorb(summary.histogram)
+}
+
+fn summaries_of(
+  first: Tracker,
+  second: Tracker,
+  staying: [Candidate],
+  bar: Int,
+) -> Map<Text, Summary> {
+  proved require line_up(first, second) and are_candidates(first, second, staying)
+  claim are_summaries(first, second, staying, bar, result)
+
+  var summaries = Map<Text, Summary>()
+  summaries.reserve(first.max_keys)
+  for at, candidate in staying {
+    invariant are_summaries(first, second, staying[..at], bar, summaries)
+
+    summary = combined_summary(first, second, candidate.key, bar)
+    summaries.put(copy_with_room(candidate.key, first.max_key_bytes), summary)
+  }
+
+  summaries
 }
 
 // Returns what the two know of a key, with at least `bar` possible readings.
 fn combined_summary(first: Tracker, second: Tracker, key: Str, bar: Int) -> Summary {
+  proved require line_up(first, second)
+  claim is_combined(first, second, key, bar, result)
+
   // A copy of one of `second`'s histograms would keep its edges alive, which no budget pays for.
   var summary = Summary.new(first.remainder.buckets, 0, none, proof_only([]))
   first.add_share(key, edit summary)
@@ -147,8 +233,22 @@ fn combined_summary(first: Tracker, second: Tracker, key: Str, bar: Int) -> Summ
 
 // Makes `summary` account for all of the key's readings in this tracker too.
 fn Tracker.add_share(self, key: Str, edit summary: Summary) {
+  proved require identical(summary.histogram.buckets, @remainder.buckets)
+  claim identical(summary.histogram.buckets, @remainder.buckets)
+  claim summary.histogram.values == old summary.histogram.values + @counted_values(key)
+  claim summary.max_missed == old summary.max_missed + @max_missed(key)
+  claim summary.missed == old summary.missed + @missed(key)
+  claim if @has_history {
+    summary.readings() == (old summary).readings() + readings_of(@history, key)
+  }
+
+  claim if @has_history and summary.missed_within is some(span) {
+    @tally_has_had(key, span.high)
+      or (old summary.missed_within is some(earlier) and earlier.high == span.high)
+  }
+
   if @summaries.get(key) is some(own) { return summary.absorb(own) }
 
-  spec missed = readings_of(@history, key)
+  spec missed = @known_readings(key)
   summary.add_missed(@tallies.get(key).count, @span_in_remainder(key), proof_only(missed))
 }

@@ -34,6 +34,15 @@ fn Tracker.write(self, edit writer: Writer) {
 // Makes a saved tracker again. It has the room that it was saved with, however large the budget,
 // and takes no memory unless that fits.
 pub fn Tracker.load(bytes: [u8], budget_bytes: Int) -> Tracker fails BadBytes | TooLargeToLoad {
+  claim never panics
+  claim terminates
+  claim if not envelope.is_sealed(bytes) { fails BadBytes }
+  claim if fails TooLargeToLoad(refusal) { refusal.needed_bytes > budget_bytes }
+  claim if succeeds {
+    budget_for(result.max_keys, result.remainder.buckets, result.max_key_bytes) <= budget_bytes
+      and result.counters() == result.max_keys * budget.counters_per_key
+  }
+
   var reader = envelope.open(bytes)
 
   // Each tally and each edge takes at least a byte, so a few bytes can't ask for many of them.
@@ -57,7 +66,13 @@ fn Tracker.read(
   buckets: Buckets,
   max_key_bytes: Size,
 ) -> Tracker fails BadBytes {
-  require max_keys >= 1
+  require 1 <= max_keys <= Size.largest() / budget.counters_per_key
+  claim if succeeds {
+    result.max_keys == max_keys
+      and result.max_key_bytes == max_key_bytes
+      and identical(result.remainder.buckets, buckets)
+      and result.counters() == max_keys * budget.counters_per_key
+  }
 
   remainder = Histogram.read(edit reader, buckets)
   tallies = Tallies.read(edit reader, max_keys * budget.counters_per_key, remainder.extremes())
@@ -67,6 +82,11 @@ fn Tracker.read(
   summaries.reserve(max_keys)
   var count = remainder.count, possible = 0, most_missed = 0
   for _ in 0..reader.int_within(0, max_keys) {
+    invariant every _, summary in summaries { summary.max_missed <= most_missed }
+    invariant count >= 0 and possible >= 0
+    invariant possible
+      == summaries.values().sum(summary => summary.histogram.count + summary.max_missed)
+
     key = copy_with_room(reader.text(max_key_bytes), max_key_bytes)
     summary = Summary.read(edit reader, buckets)
     if summaries.has(key) or summary.histogram.count == 0 or summary.max_readings() < bar {
@@ -81,5 +101,14 @@ fn Tracker.read(
 
   if i128(max_keys - summaries.size) * bar > count - possible { fail :damaged }
   if i128(most_missed) * max_keys > count { fail :damaged }
-  Tracker { max_keys, max_key_bytes, summaries, remainder, count, tallies, bar }
+  Tracker {
+    max_keys,
+    max_key_bytes,
+    summaries,
+    remainder,
+    count,
+    has_history: proof_only(false),
+    tallies,
+    bar,
+  }
 }

@@ -11,14 +11,16 @@ import ./percentiles {
 
 // The key may have had anything from 0 to `max_missed` readings before its histogram began. They
 // were all within `missed_within`, which is none only if there were none. `missed` is those
-// readings, which only the proofs can see.
+// readings, and `in_order` is all of the key's, which only the proofs can see.
 pub type Summary {
   pub readonly histogram: Histogram,
   pub readonly max_missed: Int,
   pub readonly missed_within: Range?,
   pub readonly missed: ProofOnly<List<Int>>,
+  in_order: ProofOnly<List<Int>>,
 }
   claim @missed.size <= @max_missed and all_within(@missed, @missed_within)
+  claim is_permutation(@in_order, @missed + @histogram.values)
 
 internal fn Summary.new(
   buckets: Buckets,
@@ -28,17 +30,23 @@ internal fn Summary.new(
 ) -> Summary {
   proved require missed.size <= max_missed and all_within(missed, missed_within)
 
-  Summary { histogram: Histogram.new(buckets), max_missed, missed_within, missed }
+  Summary { histogram: Histogram.new(buckets), max_missed, missed_within, missed, in_order: missed }
 }
 
-internal fn Summary.add(edit self, value: Int) { @histogram.add(value) }
+internal fn Summary.add(edit self, value: Int) {
+  @histogram.add(value)
+  @in_order = proof_only(@in_order + [value])
+}
 
 // Accounts for the readings of `other` here too.
 internal fn Summary.absorb(edit self, other: Summary) {
   proved require identical(@histogram.buckets, other.histogram.buckets)
 
   @histogram.absorb(other.histogram)
-  @add_missed(other.max_missed, other.missed_within, other.missed)
+  @max_missed += other.max_missed
+  @missed_within = covering(@missed_within, other.missed_within)
+  @missed = proof_only(@missed + other.missed)
+  @in_order = proof_only(@in_order + other.in_order)
 }
 
 // Allows for up to `most` more missed readings, which were all `within` a range.
@@ -48,6 +56,7 @@ internal fn Summary.add_missed(edit self, most: Int, within: Range?, missed: Pro
   @max_missed += most
   @missed_within = covering(@missed_within, within)
   @missed = proof_only(@missed + missed)
+  @in_order = proof_only(@in_order + missed)
 }
 
 // Returns the smallest range that covers both, or none if there's neither.
@@ -59,6 +68,9 @@ fn covering(first: Range?, second: Range?) -> Range? {
 
 // The most readings that the key may have had in all.
 pub fn Summary.max_readings(self) -> Int { @histogram.count + @max_missed }
+
+// The same for claims, in which it can't overflow.
+pub spec fn Summary.possible(self) -> Int { @histogram.count + @max_missed }
 
 // Returns a range that has this percentile of all the key's readings, including the missed ones.
 // It's none if the key certainly has no readings.
@@ -96,13 +108,29 @@ internal fn Summary.write(self, edit writer: Writer) {
 }
 
 internal fn Summary.read(edit reader: Reader, buckets: Buckets) -> Summary fails BadBytes {
+  claim if succeeds { identical(result.histogram.buckets, buckets) }
+
   histogram = Histogram.read(edit reader, buckets)
   max_missed = reader.int_within(0, Int.max_value() - histogram.count)
-  Summary { histogram, max_missed, missed_within: read_range(edit reader), missed: proof_only([]) }
+  missed_within = read_range(edit reader)
+  Summary {
+    histogram,
+    max_missed,
+    missed_within,
+    missed: proof_only([]),
+    in_order: histogram.values,
+  }
 }
 
 // All of the key's readings, in the order that they came.
-pub spec fn Summary.readings(self) -> [Int] { @missed + @histogram.values }
+pub spec fn Summary.readings(self) -> [Int] {
+  claim result.size == @missed.size + @histogram.values.size
+  claim every value: Int {
+    result.has(value) == (@missed.has(value) or @histogram.values.has(value))
+  }
+
+  @in_order
+}
 
 pub spec fn all_within(values: [Int], bounds: Range?) -> Bool {
   every value in values { bounds is some(range) and range.low <= value <= range.high }
@@ -120,6 +148,8 @@ proof fn not_reached_below(summary: Summary, percentile: Percentile, rank: Int, 
     or count_up_to(counted, limit) < rank - summary.max_missed
 
   claim not reaches(summary.readings(), percentile, limit)
+
+  counts_split(summary, limit)
 }
 
 // Missed readings can't push the percentile past `limit` if none was above it and nor is the
@@ -133,6 +163,10 @@ proof fn reached_above(summary: Summary, percentile: Percentile, rank: Int, limi
 
   claim reaches(summary.readings(), percentile, limit)
 
-  prove count_up_to(summary.readings(), limit)
-    == count_up_to(summary.missed, limit) + count_up_to(counted, limit)
+  counts_split(summary, limit)
+}
+
+proof fn counts_split(summary: Summary, limit: Int) {
+  claim count_up_to(summary.readings(), limit)
+    == count_up_to(summary.missed, limit) + count_up_to(summary.histogram.values, limit)
 }

@@ -8,7 +8,7 @@ import ./percentiles { Range }
 
 pub data Tally { count: Int = 0, slowest: Int = Int.min_value() }
 
-pub type Tallies { counters: List<Tally> } where counters.size >= 1
+pub type Tallies { pub readonly counters: List<Tally> } where counters.size >= 1
 
 pub fn Tallies.new(size: Size) -> Tallies {
   require size >= 1
@@ -39,6 +39,9 @@ pub fn Tallies.raise(edit self, key: Str, count: Int, slowest: Int) {
 // Adds each of `other`'s tallies to the one here, which keeps the larger slowest.
 pub fn Tallies.absorb(edit self, other: Tallies) {
   require other.counters.size == @counters.size
+  claim @counters.size == old @counters.size
+  claim every at, tally in @counters { is_sum(tally, (old @counters)[at], other.counters[at]) }
+  claim every key: Text { is_sum(@get(key), (old self).get(key), other.get(key)) }
 
   for at, theirs in other.counters {
     ours = @counters[at]
@@ -49,7 +52,14 @@ pub fn Tallies.absorb(edit self, other: Tallies) {
   }
 }
 
+pub spec fn is_sum(sum: Tally, one: Tally, other: Tally) -> Bool {
+  sum.count == one.count + other.count and sum.slowest == max(one.slowest, other.slowest)
+}
+
 pub fn Tallies.highest_count(self) -> Int {
+  claim result >= 0 and @are_up_to(result)
+  claim result == 0 or any tally in @counters { tally.count == result }
+
   var highest = 0
   for tally in @counters { highest = max(highest, tally.count) }
   highest
@@ -65,6 +75,15 @@ pub fn Tallies.write(self, edit writer: Writer) {
 // Reads the tallies of a remainder whose readings are all `within` a range, or that has none.
 pub fn Tallies.read(edit reader: Reader, size: Size, within: Range?) -> Tallies fails BadBytes {
   require size >= 1
+  claim if succeeds { result.size() == size }
+  claim if succeeds {
+    every key: Text {
+      result.get(key) == Tally {}
+        or (result.get(key).count > 0
+          and within is some(span)
+          and span.low <= result.get(key).slowest <= span.high)
+    }
+  }
 
   var counters = List.filled(size, Tally {})
   for at in 0..size {
@@ -75,6 +94,11 @@ pub fn Tallies.read(edit reader: Reader, size: Size, within: Range?) -> Tallies 
   }
 
   Tallies { counters }
+}
+
+// Whether no tally has a higher count than this, even one that no key has.
+pub spec fn Tallies.are_up_to(self, count: Int) -> Bool {
+  every tally in @counters { tally.count <= count }
 }
 
 pub spec fn Tallies.are_shared(self, key: Str, other: Str) -> Bool {
