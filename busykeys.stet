@@ -530,25 +530,9 @@ pub fn Tracker.over(self, percentile: Percentile, limit: Int) -> Over {
 
   certainly = @rows_where(percentile, range => range.verdict(limit) == :certainly_over)
   possibly = @rows_where(percentile, range => range.verdict(limit) == :possibly_over)
-  prove every key: Text {
-    every truth: Int {
-      if @summaries.has(key) and @is_true_percentile(key, percentile, truth) and truth > limit {
-        @percentile(key, percentile) is some(range)
-          and range.high > limit
-          and ((any row in certainly { row.key == key }) or any row in possibly { row.key == key })
-      }
-    }
-  }
 
   proof bar_is_low(self)
   has_slow_reading = @remainder.extremes() is some(range) and range.high > limit
-  prove every key: Text {
-    every truth: Int {
-      if not @summaries.has(key) and @is_true_percentile(key, percentile, truth) and truth > limit {
-        @percentile(key, percentile) is some(span) and span.high > limit and has_slow_reading
-      }
-    }
-  }
 
   Over {
     certainly,

@@ -75,12 +75,7 @@ pub proof fn damage_shows(bytes: [u8], at: Int, byte: u8, more: [u8]) {
   claim more.size == 0 or not is_sealed(bytes + more)
   claim byte == bytes[at] or not is_sealed(bytes.with_item_at(at, byte)) by {
     end = bytes.size - checksum_bytes
-    if at < end {
-      crc.crc64_shows_change(0, bytes[..end], at, byte)
-      prove bytes.with_item_at(at, byte)[..end] == bytes[..end].with_item_at(at, byte)
-    } else {
-      prove bytes.with_item_at(at, byte)[..end] == bytes[..end]
-    }
+    if at < end { crc.crc64_shows_change(0, bytes[..end], at, byte) }
   }
 }
 

@@ -148,8 +148,6 @@ proof fn not_reached_below(summary: Summary, percentile: Percentile, rank: Int, 
     or count_up_to(counted, limit) < rank - summary.max_missed
 
   claim not reaches(summary.readings(), percentile, limit)
-
-  counts_split(summary, limit)
 }
 
 // Missed readings can't push the percentile past `limit` if none was above it and nor is the

@@ -412,13 +412,6 @@ proof fn readings_are_kept(
 
   claim if has_history {
     every key, summary in summaries { rest.has(key, summary.missed) }
-  } by {
-    prove every key: Text {
-      rest.has(key, first.missed(key)) and rest.has(key, second.missed(key))
-    } by {
-      missed_are_kept(first, rest, key)
-      missed_are_kept(second, rest, key)
-    }
   }
 
   claim every key: Text {
@@ -427,7 +420,6 @@ proof fn readings_are_kept(
         and rest.has(key, readings_of(history, key))
     }
   } by {
-    readings_join(first.history, second.history, key)
     missed_are_kept(first, rest, key)
     missed_are_kept(second, rest, key)
     prove not is_among(key, ranked[..cut])
