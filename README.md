@@ -35,6 +35,37 @@ acme is slow: 962 to 1000 ms
 
 [demo/main.stet](demo/main.stet) does the same for a million customers in 500 KB. Build it with `stet build demo/main.stet -o tmp/demo`, and run `tmp/demo`.
 
+## One answer for many servers
+Percentiles can't be averaged, but trackers can be merged. Each server saves its tracker as bytes, and one program loads and merges them. Storing and sending the bytes is up to you.
+
+```stet
+import local/busykeys { Buckets, Tracker }
+
+const budget_bytes = 1_000_000
+
+// Each server does this, with the same budget and buckets.
+fn serve(slowest_ms: Int) -> List<u8> {
+  var tracker = Tracker.new(budget_bytes, Buckets.growing(from: 1, to: 60_000).with_edge(500))
+  for ms in 1..=slowest_ms { tracker.add("acme", ms) }
+  tracker.save()
+}
+
+fn main() {
+  (east, west) = (serve(slowest_ms: 1000), serve(slowest_ms: 400))
+
+  var service = Tracker.load(east, budget_bytes)
+  service.merge(Tracker.load(west, budget_bytes))
+  for row in service.busiest(50) {
+    Console.print("{row.key}: {row.range} ms over {row.counted} requests")
+  }
+}
+```
+```text
+acme: 333 to 366 ms over 1400 requests
+```
+
+Merging also makes "the last hour": keep twelve five-minute trackers, and have a new one take them all in.
+
 ## Calls
 | Call | What it does |
 |-|-|
@@ -47,6 +78,9 @@ acme is slow: 962 to 1000 ms
 | `tracker.busiest(percentile)` | Returns a `Row { key, range, counted, max_missed }` for each key that has a histogram, busiest first. |
 | `tracker.over(percentile, limit)` | Returns the rows that are `certainly` and `possibly` over the limit. `others` says whether keys without a histogram may be over too, and the most readings that any of those has. |
 | `tracker.duplicate()` | Returns a separate tracker in the same state, such as a snapshot to report from. It takes as much memory again. A tracker can't be copied in any other way. |
+| `tracker.merge(other)` | Takes in all of `other`'s readings, and leaves `other` as it was. One that's taken in twice counts twice. It fails with `Mismatch`, which lists the `differences`, unless both have the same edges, `max_keys` and `max_key_bytes`. It fails with `TooManyReadings` if the total wouldn't fit an Int. A failure changes nothing. |
+| `tracker.save()` | Returns the tracker as bytes, which carry a version and a checksum. The full 1 MB trackers in [test/servers.stet](test/servers.stet) save to about 66 KB. |
+| `Tracker.load(bytes, budget_bytes)` | Makes the saved tracker again, with the room that it had. It fails with `BadBytes`, which is `not_a_tracker`, `unknown_version` or `damaged`. If the tracker doesn't fit the budget, it fails with `TooLargeToLoad`, which has the `needed_bytes`, before it takes any memory. |
 | `tracker.count`, `tracker.summaries`, `tracker.remainder` | Give the number of readings, each busy key's `histogram` and `max_missed`, and the shared histogram. A histogram has `count`, `counts`, `extremes()` and `percentile(percentile)`, which all leave out a key's missed readings. |
 
 A percentile runs from 0 to 100, with up to four decimal places. It means the smallest reading that at least that share of the key's readings are at or below. A value that equals the limit isn't over it.
@@ -56,17 +90,20 @@ A percentile runs from 0 to 100, with up to four decimal places. It means the sm
 - **A slow reading only casts doubt on keys that share its key's tally.** Keys without a histogram are spread by their hash over 32 tallies for each of `max_keys`. A tally's *slowest* is the largest reading that the remainder has taken from its keys, directly or with a demoted key's histogram. A key's missed readings are taken to lie between the remainder's smallest reading and its tally's slowest, as those were when it was promoted.
 - **Another key's slow reading can still make a key `possibly` over,** if all of these hold:
   - The two keys share a tally.
-  - The reading was in the remainder when the key was promoted. That includes the readings of the key that it replaced. Later ones change nothing while it keeps its histogram.
+  - The reading was in the remainder when the key was promoted. That includes the readings of the key that it replaced. Later ones change nothing while it keeps its histogram, unless they come with a merge.
   - The key has too few counted readings to outweigh its missed ones, which are all taken to be that slow.
 
   That gets more common as slow readings reach more of the tallies, and a larger budget has more tallies. Any key's fast reading in the remainder can also lower the bottom of a range, which may leave a slow key `possibly` over and not `certainly`. And one slow reading anywhere in the remainder is enough for `others` to be possibly over.
+- **Merging adds up the doubt too.** Where one side has no histogram for a key, the key may have missed as many readings as its tally there, within the range that side gives it. If there are more keys than room, those with the highest `counted + max_missed` keep their histograms, with ties in key order. A row's `max_missed` is raised if that sum would be below the number in `others`. With three or more trackers, the order of the merges can change the answers, though all of them are true.
+- **A checksum catches accidents, and not forgery.** Forged bytes can give wrong answers, or a count so high that `add` overflows, so only load bytes from servers that you trust.
 - **The hash is fixed,** so that answers repeat. Keys that are chosen to collide can widen a range, but can't make one wrong.
-- **Nothing ages.** Answers cover every reading since the tracker was made. For "the last hour", make a new tracker each hour.
-- **The budget covers the tracker,** including its keys, but not the rows that it returns. Each key takes `max_key_bytes`, however short it is. Part of the budget is allocated at once, so it has to be memory that you really have.
+- **Nothing ages.** Answers cover every reading that the tracker has counted or taken in. For "the last hour", merge trackers of shorter times.
+- **The budget covers the tracker,** including its keys, but not the rows that it returns. Each key takes `max_key_bytes`, however short it is. Part of the budget is allocated at once, so it has to be memory that you really have. A merge takes up to one more budget while it runs, and saving takes just its bytes.
 - **Adding is quick.** It took about 50 ns with a budget of 1 MB, and 200 ns with 100 MB. Now and then one call looks through all the tracked keys, which averages out to a step or two per reading.
+- **Merging takes time by the budget,** however few readings there are. With 100 MB it took about 0.1 s, and saving and loading took less.
 
 ## What's proved
-For any sequence of readings:
+For any sequence of readings and merges, so long as none of the readings passed through bytes:
 - The histograms and the remainder together count every reading exactly once, in total and in each bucket. A key is refused only if it's too long, and then nothing changes.
 - A key's true percentile lies in its reported range, whatever its missed readings were. That includes keys without a histogram.
 - The top of a key's range is never above the slowest reading of the keys that share its tally, itself included. So a key is only listed as over a limit, even possibly, if one of those has had a reading over it.
@@ -80,26 +117,37 @@ For any sequence of readings:
 - The rows of `busiest`, and of both lists of `over`, go from the highest `counted + max_missed` to the lowest, with ties in key order and no key twice.
 - No key's histogram is empty, and a tracker's `percentile`, `busiest` and `over` always end and never panic.
 - A duplicate has the same histograms and limits as its original, and all of these rules hold of it too.
+- A merged tracker has the readings of both, each once. A merge is refused exactly when the edges, the room or the key length differ, or the total wouldn't fit an Int, and then nothing changes.
+
+For any bytes, even forged ones:
+- `Tracker.load` always ends and never panics, and the same goes for `percentile`, `busiest` and `over` on what it returns.
+- A loaded tracker has no more room, histograms or tallies, and no longer keys, than `budget_for` says the budget pays for. Its `count` is that of its histograms and its remainder together.
+- If some bytes load, then they fail with `BadBytes` once they're cut short, have more at the end or have any one byte changed.
 
 For any budget and buckets:
 - A tracker has room for as many keys as `budget_for` says its budget pays for, and is refused only if that's none. It never has more histograms, longer keys or more tallies than were paid for, and every histogram has the caller's buckets. That `budget_for` covers their real size is only tested.
 - `Buckets.of` and `with_edge` give exactly the edges that were asked for. Growing buckets run from `from` to `to`, and none is more than `percent` wide.
 
 Where the proofs stop:
-- For calls other than those three queries, they cover the calls that return. Overflow is checked at run time, and panics: it takes 2^63 readings, or a budget or key length far beyond any machine's memory. `Buckets.growing` checks that `0 <= from <= to` and `percent >= 0`, and panics if not.
+- For calls other than `load` and those three queries, they cover the calls that return. Overflow is checked at run time, and panics: it takes 2^63 readings, which forged bytes can claim, or a budget or key length far beyond any machine's memory. `Buckets.growing` checks that `0 <= from <= to` and `percent >= 0`, and panics if not.
 - A budget that's more than the machine can give ends the program with an out-of-memory error, and not with a failure that you can catch.
 - They assume that Stet's libraries work as documented, and that memory doesn't run out.
 
 ## What's only tested
+- That a loaded tracker's answers are true, and those of any tracker that takes one in. Bytes don't hold the readings, so the proofs about them stop there. The tests check that saved bytes load, and that the loaded tracker gives the same answers as its original, saves to the same bytes, and carries on alike through more readings and merges. [test/servers.stet](test/servers.stet) checks every key's range after seven servers' two million readings are saved, loaded and merged.
+- That a merge gives exactly the counts and ranges described above, and the same answers whichever tracker takes in the other, and that an empty tracker changes no answer. The first is checked against a plain model. So is which keys keep their histograms.
+- That merging doesn't panic, that a `Mismatch` names the right differences, and that `TooLargeToLoad` comes only when the budget is too small, with the least that would do.
 - That the tracker's real memory is within its budget. The sizes of its parts were measured on a 64-bit native build, and a new toolchain could shift them.
   - The tests count the bytes that a tracker asks the heap for, as it fills and as its keys are replaced. A duplicate that fills up has to ask for no more than a new tracker does.
   - [test/memory.sh](test/memory.sh) checks the process's peak for about 200 layouts while their keys are replaced, in programs with tasks and without. Small trackers are measured many at a time, since the allocator's own pages would blur just one.
+  - It does the same for trackers that are loaded and merged. The tests also count what `merge`, `save` and `load` ask the heap for while they run.
+  - One exception is known. In a program with tasks, a tracker whose histograms or keys each take 4 to 16 KB can be up to 3% over its budget. That's 512 to 2,047 edges, or a `max_key_bytes` of that size. See [NOTES.md](NOTES.md).
   - [test/million.stet](test/million.stet) checks it over ten million readings from a million keys.
 - That a tally's slowest is exactly as described above, and that missed readings widen a range no more than `max_missed` readings could, if each was at one end of the span that they're taken to lie in. The proofs would allow a lower bottom, and a top as high as any reading of a key with the same tally.
-- That making one key's reading slower never raises the top of the range of a key with another tally, and that other keys' readings don't change a key's range while it keeps its histogram.
+- That making one key's reading slower never raises the top of the range of a key with another tally, and that adding other keys' readings doesn't change a key's range while it keeps its histogram.
 - That keys are spread well over the tallies, and that `possibly` stays short. On two million readings with a thousand timeouts, [test/timeouts.stet](test/timeouts.stet) finds 32 of 506 keys in it with a budget of 1 MB, and 65 of 5,079 with 10 MB.
 - That the remainder's span is no wider than its readings.
 - Exactly when a key is promoted, and which key is demoted for it.
 - That the same readings give the same answers, and that a duplicate carries on as its original would.
 - That `busiest` and `over` take memory only for the rows that they return.
-- The defaults of 64 bytes and 10 percent, and the answers in the example above.
+- The defaults of 64 bytes and 10 percent, and the answers in the examples above.

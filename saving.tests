@@ -29,6 +29,19 @@ test "a budget that's too small for a saved tracker says what it needs (case 6)"
     == "budget_bytes is 9, but the saved tracker needs 2000"
 }
 
+test "README.md's two servers give the answer that it shows" {
+  saved = [1000, 400].map(slowest_ms => {
+    var tracker = Tracker.new(1_000_000, Buckets.growing(from: 1, to: 60_000).with_edge(500))
+    for ms in 1..=slowest_ms { tracker.add("acme", ms) }
+    tracker.save()
+  })
+
+  var service = Tracker.load(saved[0], 1_000_000)
+  service.merge(Tracker.load(saved[1], 1_000_000))
+  expect service.busiest(50).map(row => (row.key, "{row.range}", row.counted))
+    == [("acme", "333 to 366", 1400)]
+}
+
 // Damage is never blamed on the budget, even if that's too small as well.
 fn expect_bad(bytes: [u8]) {
   expect Tracker.load(bytes, least_budget()) fails BadBytes(_)
