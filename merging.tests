@@ -134,6 +134,13 @@ test "a merge asks the heap for no more than one budget" {
   expect asked <= budget_for(max_keys, buckets, max_key_bytes)
 }
 
+test "a merged tracker's short keys take whole blocks, which any later key can reuse" {
+  var tracker = Tracker.new(2_000_000, ticket_buckets(), max_key_bytes: 400_000)
+  tracker.add("acme", 10)
+  other = tracker.duplicate()
+  expect sim.bytes_allocated(() => tracker.merge(other)) >= 400_000
+}
+
 test "a merged tracker with room to spare fills up without growing its map" {
   var tracker = tracker_with(513, [("acme", 10)]), unmerged = tracker_with(513, [("acme", 10)])
   tracker.merge(tracker_with(513, [("acme", 20)]))
@@ -170,6 +177,14 @@ test "merging with an empty tracker changes no answer, then or later" (
 
   add_bursts(edit alone, later)
   add_bursts(edit merged, later)
+  expect answers(merged) == answers(alone)
+}
+
+test "merging with an empty tracker doesn't change which of two tied keys is demoted next" {
+  var alone = tracker_with(2, [("bolt", 10), ("acme", 20), ("quiet", 30)])
+  var merged = merged_either_way(alone.duplicate(), tracker_with(2, []))
+  alone.add("quiet", 30)
+  merged.add("quiet", 30)
   expect answers(merged) == answers(alone)
 }
 

@@ -134,6 +134,13 @@ test "saving asks the heap for its bytes, and loading for a budget, or nothing i
   expect needed_bytes == budget_bytes and for_refusal == 0
 }
 
+test "a loaded tracker's short keys take whole blocks, which any later key can reuse" {
+  var tracker = Tracker.new(2_000_000, ticket_buckets(), max_key_bytes: 400_000)
+  tracker.add("acme", 10)
+  bytes = tracker.save()
+  expect sim.bytes_allocated(() => { _ = Tracker.load(bytes, 2_000_000) }) >= 400_000
+}
+
 test "a loaded tracker with room to spare fills up without growing its map" {
   var original = tracker_with(513, [("acme", 10)])
   var loaded = Tracker.load(original.save(), 1_000_000)
