@@ -1,12 +1,9 @@
 # Notes
 
 ## Open questions
-1. Should a budget hold fewer keys when each histogram or key takes 4 to 16 KB, which is 512 to 2,047
-   edges, or a `max_key_bytes` of that size? In a program with tasks, the allocator packs some of
-   those sizes so loosely that a tracker takes up to 3% more than its budget, against rule 7. That
-   was so before merging, and the ticket says that a budget holds as many keys, so it's unchanged.
-   The cure is for `block_bytes` in budget.stet to add a third for those sizes, and not a quarter.
-   Such trackers would hold up to 6% fewer keys, and saved ones would need a larger budget to load.
+1. Should a key's own limit count when that key has no histogram? The ticket only says that such a
+   key isn't listed. Rule 4 says that it can't be passed off as fine, so `others` is possibly over
+   when its range reaches past its own limit, even if no reading is over the usual one.
 
 ## Rules that must always hold
 These hold however trackers are merged, saved and loaded, and cover the readings of them all. Bytes
@@ -15,14 +12,14 @@ that were forged on purpose may give wrong answers, but can't break rules 7 and 
 1. Every reading is counted exactly once, in its key's histogram or in the remainder.
 2. A key's true percentile lies in its reported range, whatever its missed readings were. That holds
    even if its slowest reading was missed, or went to the remainder when it was demoted.
-3. A key is called certainly over a limit only when its whole range is over it.
-4. A key that is over a limit is never passed off as fine: it is listed, or the answer says that
-   keys without a histogram may be over.
+3. A key is called certainly over only when its whole range is over the limit that applies to it.
+4. A key that is over the limit that applies to it is never passed off as fine: it is listed, or the
+   answer says that keys without a histogram may be over.
 5. A key never missed more readings than is recorded for it.
 6. A busy key has its own histogram. With room for k keys, that is any key with more than one in k
    of the readings.
-7. A tracker stays within its memory budget, however many keys and readings arrive. So does a
-   duplicate, a merged tracker and a loaded one.
+7. A tracker stays within its memory budget, however many keys and readings arrive, with no
+   exception. So does a duplicate, a merged tracker and a loaded one.
 8. Making one key's reading slower never raises the top of the range of a key that has another
    tally.
 9. Right after a merge, the answers are the same whichever tracker took in the other. Merging with
@@ -31,6 +28,7 @@ that were forged on purpose may give wrong answers, but can't break rules 7 and 
     would, and saves to the same bytes.
 11. Damaged bytes are refused, and never become a tracker.
 12. No bytes make loading, or a query of what was loaded, panic or hang.
+13. When no key has its own limit, every answer is as with one limit.
 
 ## Other rules
 - While there is room, a key gets a histogram with its first reading. After that, it takes the place
@@ -56,7 +54,19 @@ that were forged on purpose may give wrong answers, but can't break rules 7 and 
 - The hash is fixed, so the same readings in the same order always give the same answers. Keys that
   are chosen to collide can widen a range, but can't make one wrong.
 - With README.md's buckets, a budget of 1,000,000 bytes holds at least 480 keys.
+- Where a histogram or a key takes 4 to 16 KB, a budget pays for the looser packing of a program
+  with tasks, in any program. That costs up to 6% of its keys, and then rounds down to a whole key.
 - A budget that the machine can't give is the caller's mistake, and may end the program.
+
+### Own limits
+- A key's own limit replaces the usual one, whether it's higher or lower. It's any whole number, and
+  a key has at most one. A value that equals it isn't over it.
+- It's no error to give a limit to a key that was never seen, or that's too long.
+- The limits belong to the question. Asking changes nothing in the tracker or in its saved bytes.
+- Other keys are possibly over if the remainder has a reading over the usual limit, or if a key
+  without a histogram has a range that reaches past its own limit. The number is the same either way.
+- So a higher own limit never clears other keys, since the remainder doesn't say whose reading was
+  slow. A low one for a key that was never seen can make them possibly over, if its tally is in use.
 
 ### Merging
 - The tracker that's taken in is left unchanged. One that's taken in twice counts twice.
@@ -80,5 +90,7 @@ that were forged on purpose may give wrong answers, but can't break rules 7 and 
   tracker, are cut short, have more at the end or have any one byte changed.
 - Loading is given a budget. If the saved tracker needs more, it fails and says how much, without
   first taking that memory. Damaged bytes are never mistaken for that.
+- What it needs is what a new tracker with that room needs. So one whose histograms or keys take 4 to
+  16 KB each, saved before budgets paid for their packing, may need more than it was made with.
 - A loaded tracker has the room that it was saved with, however large the budget.
 - Loading may take up to one more budget while it runs, and saving takes little more than its bytes.
