@@ -4,6 +4,12 @@
 1. Should a key's own limit count when that key has no histogram? The ticket only says that such a
    key isn't listed. Rule 4 says that it can't be passed off as fine, so `others` is possibly over
    when its range reaches past its own limit, even if no reading is over the usual one.
+2. Do the allocator's partly used pages count against a budget? Rule 7 is taken to cover a tracker's
+   blocks and the gaps between them, but not room that the rest of the program can still use. With
+   tasks, and where Linux gives huge pages, a process grows 2 MB at a time. So for one tracker of 4
+   to 42 MB, its peak was seen to grow by up to 1 MB more than the budget, as with 448 edges, keys
+   of 3,585 bytes and 23 MB. Paying for that would take keys from layouts that must hold as many as
+   today, and over 6% from others.
 
 ## Rules that must always hold
 These hold however trackers are merged, saved and loaded, and cover the readings of them all. Bytes
@@ -55,7 +61,8 @@ that were forged on purpose may give wrong answers, but can't break rules 7 and 
   are chosen to collide can widen a range, but can't make one wrong.
 - With README.md's buckets, a budget of 1,000,000 bytes holds at least 480 keys.
 - Where a histogram or a key takes 4 to 16 KB, a budget pays for the looser packing of a program
-  with tasks, in any program. That costs up to 6% of its keys, and then rounds down to a whole key.
+  with tasks, in any program. That costs up to 6% of its keys. Keys come whole, so a small budget
+  can lose about one more, and what was just enough for one key may now be refused.
 - A budget that the machine can't give is the caller's mistake, and may end the program.
 
 ### Own limits
@@ -64,7 +71,7 @@ that were forged on purpose may give wrong answers, but can't break rules 7 and 
 - It's no error to give a limit to a key that was never seen, or that's too long.
 - The limits belong to the question. Asking changes nothing in the tracker or in its saved bytes.
 - Other keys are possibly over if the remainder has a reading over the usual limit, or if a key
-  without a histogram has a range that reaches past its own limit. The number is the same either way.
+  without a histogram has a range that reaches past its own limit. Both give the same number.
 - So a higher own limit never clears other keys, since the remainder doesn't say whose reading was
   slow. A low one for a key that was never seen can make them possibly over, if its tally is in use.
 
@@ -90,7 +97,8 @@ that were forged on purpose may give wrong answers, but can't break rules 7 and 
   tracker, are cut short, have more at the end or have any one byte changed.
 - Loading is given a budget. If the saved tracker needs more, it fails and says how much, without
   first taking that memory. Damaged bytes are never mistaken for that.
-- What it needs is what a new tracker with that room needs. So one whose histograms or keys take 4 to
-  16 KB each, saved before budgets paid for their packing, may need more than it was made with.
+- It needs what a new tracker with that room needs. So one whose histograms or keys take 4 to 16 KB
+  each, saved before budgets paid for their packing, may need more than it was made with. To merge
+  it, make the other tracker with that larger budget too, so that both have the same room.
 - A loaded tracker has the room that it was saved with, however large the budget.
 - Loading may take up to one more budget while it runs, and saving takes little more than its bytes.

@@ -80,7 +80,7 @@ Merging also makes "the last hour": keep twelve five-minute trackers, and have a
 | `tracker.duplicate()` | Returns a separate tracker in the same state, such as a snapshot to report from. It takes as much memory again. A tracker can't be copied in any other way. |
 | `tracker.merge(other)` | Takes in all of `other`'s readings, and leaves `other` as it was. One that's taken in twice counts twice. It fails with `Mismatch`, which lists the `differences`, unless both have the same edges, `max_keys` and `max_key_bytes`. It fails with `TooManyReadings` if the total wouldn't fit an Int. A failure changes nothing. |
 | `tracker.save()` | Returns the tracker as bytes, which carry a version and a checksum. The full 1 MB trackers in [test/servers.stet](test/servers.stet) save to about 66 KB. |
-| `Tracker.load(bytes, budget_bytes)` | Makes the saved tracker again, with the room that it had. It fails with `BadBytes`, which is `not_a_tracker`, `unknown_version` or `damaged`. If the tracker doesn't fit the budget, it fails with `TooLargeToLoad`, which has the `needed_bytes`, before it takes any memory. |
+| `Tracker.load(bytes, budget_bytes)` | Makes the saved tracker again, with the room that it had. It fails with `BadBytes`, which is `not_a_tracker`, `unknown_version` or `damaged`. If the tracker doesn't fit the budget, it fails with `TooLargeToLoad`, which has the `needed_bytes`, before it takes any memory. One that an earlier version saved may need more than it was made with, if it has 512 to 2,047 edges or a `max_key_bytes` of 4 to 16 KB. |
 | `tracker.count`, `tracker.summaries`, `tracker.remainder` | Give the number of readings, each busy key's `histogram` and `max_missed`, and the shared histogram. A histogram has `count`, `counts`, `extremes()` and `percentile(percentile)`, which all leave out a key's missed readings. |
 
 A percentile runs from 0 to 100, with up to four decimal places. It means the smallest reading that at least that share of the key's readings are at or below. A value that equals the limit isn't over it.
@@ -141,7 +141,6 @@ Where the proofs stop:
   - The tests count the bytes that a tracker asks the heap for, as it fills and as its keys are replaced. A duplicate that fills up has to ask for no more than a new tracker does.
   - [test/memory.sh](test/memory.sh) checks the process's peak for about 200 layouts while their keys are replaced, in programs with tasks and without. Small trackers are measured many at a time, since the allocator's own pages would blur just one.
   - It does the same for trackers that are loaded and merged. The tests also count what `merge`, `save` and `load` ask the heap for while they run.
-  - One exception is known. In a program with tasks, a tracker whose histograms or keys each take 4 to 16 KB can be up to 3% over its budget. That's 512 to 2,047 edges, or a `max_key_bytes` of that size. See [NOTES.md](NOTES.md).
   - [test/million.stet](test/million.stet) checks it over ten million readings from a million keys.
 - That a tally's slowest is exactly as described above, and that missed readings widen a range no more than `max_missed` readings could, if each was at one end of the span that they're taken to lie in. The proofs would allow a lower bottom, and a top as high as any reading of a key with the same tally.
 - That making one key's reading slower never raises the top of the range of a key with another tally, and that adding other keys' readings doesn't change a key's range while it keeps its histogram.

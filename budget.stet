@@ -68,5 +68,13 @@ fn bytes_per_key(bucket_count: Int, max_key_bytes: Size) -> Int {
 // program without tasks has only two sizes between 1 KB and 2 KB, and adds up to 730 bytes there.
 fn block_bytes(size: Int) -> Int {
   rounding = if size <= 1024 { size / 4 } else { max(size / 4, 800) }
-  size + rounding + 16
+  max(size + rounding + 16, packed_bytes(size))
+}
+
+// The one in a program with tasks fits so few blocks of 4 to 16 KB in a 64 KB page that what's left
+// over counts too. A third more for all of them would cost some budgets over 6% of their keys.
+table packed_bytes(size: Int) -> Int {
+  4097..=12_288   => size * 133 / 100
+  12_289..=16_384 => 16_384
+  else            => size
 }

@@ -29,6 +29,19 @@ test "a budget that's too small for a saved tracker says what it needs (case 6)"
     == "budget_bytes is 9, but the saved tracker needs 2000"
 }
 
+test "a tracker that was saved when its budget held more keys says what it needs now" {
+  // With these edges, a budget of 100,000,000 had room for 6,115 keys.
+  buckets = Buckets.of(List.filled_by(1536, edge => edge))
+  needed_bytes = budget_for(6115, buckets)
+  var earlier = Tracker.new(needed_bytes, buckets)
+  earlier.add("acme", 700)
+  bytes = earlier.save()
+
+  budget_bytes = 100_000_000
+  expect Tracker.load(bytes, budget_bytes) fails TooLargeToLoad { budget_bytes, needed_bytes }
+  expect answers(Tracker.load(bytes, needed_bytes)) == answers(earlier)
+}
+
 test "README.md's two servers give the answer that it shows" {
   saved = [1000, 400].map(slowest_ms => {
     var tracker = Tracker.new(1_000_000, Buckets.growing(from: 1, to: 60_000).with_edge(500))

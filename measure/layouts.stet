@@ -25,6 +25,8 @@ table Large             | max_keys: Size | edges: Size | max_key_bytes: Size | k
   many_buckets          | 8193           | 128         | 8                   | false
   huge_histograms       | 257            | 8192        | 8                   | false
   one_huge_histogram    | 1              | 524_288     | 8                   | false
+  loose_keys            | 4097           | 0           | 12_289              | false
+  both_loose            | 2049           | 1536        | 12_289              | false
   shrinking_keys        | 16_385         | 0           | 64                  | true
   shrinking_medium_keys | 16_385         | 0           | 257                 | true
   shrinking_long_keys   | 8193           | 0           | 1025                | true
@@ -153,11 +155,7 @@ fn is_within_budget_when_merged(layout: Layout) -> Bool {
     panic("they've changed")
   }
 
-  // With tasks, blocks of these sizes can take 3% more than a budget allows for, in a tracker
-  // that's never merged too. It's the open question in NOTES.md.
-  is_underpaid = 4096 < layout.max_key_bytes <= 16_384
-  allowed = if is_underpaid { budget_bytes * 104 / 100 } else { budget_bytes }
-  max(loaded, merged) <= allowed and merged > budget_bytes / 3
+  max(loaded, merged) <= budget_bytes and merged > budget_bytes / 3
 }
 
 // Measures the layout at a position, with `new` or `merged` trackers. With no arguments, it prints

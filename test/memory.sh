@@ -3,7 +3,7 @@
 # if it doesn't, and they round differently, so every layout is measured with both.
 set -eu
 
-for program in copied fine_buckets plain with_tasks; do
+for program in copied fine_buckets large_histograms plain with_tasks; do
   stet build "measure/$program.stet" -o "tmp/$program"
 done
 
@@ -27,4 +27,5 @@ done
 for job in $jobs; do wait "$job" || failed=1; done
 tmp/copied || failed=1
 tmp/fine_buckets || failed=1
+tmp/large_histograms || failed=1
 exit "$failed"
