@@ -433,26 +433,26 @@ pub fn Tracker.busiest(self, percentile: Percentile) -> List<Row> {
 
   claim is_busiest_first(result)
 
-  @rows_where(percentile, _ => true)
+  @rows_where(percentile, (_, _) => true)
 }
 
-// Returns the rows whose range is wanted, busiest first. A row has a copy of its key, so no others
-// are made.
+// Returns the rows whose key and range are wanted, busiest first. A row has a copy of its key, so
+// no others are made.
 fn Tracker.rows_where(
   self,
   percentile: Percentile,
-  is_wanted: pure fn(Range) -> Bool,
+  is_wanted: pure fn(Str, Range) -> Bool,
 ) -> List<Row> {
   claim every row in result {
     @summaries.get(row.key) is some(summary)
       and row.counted == summary.histogram.count
       and row.max_missed == summary.max_missed
       and row.range == @percentile(row.key, percentile)
-      and is_wanted(row.range)
+      and is_wanted(row.key, row.range)
   }
 
   claim every key, _ in @summaries {
-    if @percentile(key, percentile) is some(range) and is_wanted(range) {
+    if @percentile(key, percentile) is some(range) and is_wanted(key, range) {
       any row in result { row.key == key }
     }
   }
@@ -468,7 +468,7 @@ fn Tracker.rows_where(
     }
 
     range = @percentile(key, percentile) else never
-    if not is_wanted(range) { continue }
+    if not is_wanted(key, range) { continue }
     rows.push(Row { key, range, counted: summary.histogram.count, max_missed: summary.max_missed })
   }
 
@@ -476,26 +476,38 @@ fn Tracker.rows_where(
   rows
 }
 
-// The keys whose percentile is, or may be, over a limit. Each list has the busiest key first, and
-// no key is in both.
+// The keys whose percentile is, or may be, over their limit. Each list has the busiest key first,
+// and no key is in both.
 pub data Over { certainly: List<Row>, possibly: List<Row>, others: Others }
 
-// The keys without a histogram can't be named. Either none of them is over the limit, or some may
+// The keys without a histogram can't be named. Either none of them is over its limit, or some may
 // be, and each of those has at most this many readings.
 pub type Others = not_over | possibly_over(Int)
 
-// Lists the keys whose percentile is over `limit`. One that equals the limit isn't over it.
-pub fn Tracker.over(self, percentile: Percentile, limit: Int) -> Over {
+// Lists the keys whose percentile is over their limit, which is `limit` unless the key is in
+// `own_limits`. One that equals its limit isn't over it.
+pub fn Tracker.over(
+  self,
+  percentile: Percentile,
+  limit: Int,
+  own_limits: Map<Text, Int> = Map(),
+) -> Over {
   claim never panics
   claim terminates
-  claim every row in result.certainly { row.range.low > limit and @is_truthful(row, percentile) }
+  claim every row in result.certainly {
+    row.range.low > limit_of(row.key, limit, own_limits) and @is_truthful(row, percentile)
+  }
+
   claim every row in result.possibly {
-    row.range.low <= limit < row.range.high and @is_truthful(row, percentile)
+    row.range.low <= limit_of(row.key, limit, own_limits) < row.range.high
+      and @is_truthful(row, percentile)
   }
 
   claim every row in result.certainly + result.possibly { @busiest(percentile).has(row) }
   claim every row in @busiest(percentile) {
-    row.range.high <= limit or result.certainly.has(row) or result.possibly.has(row)
+    row.range.high <= limit_of(row.key, limit, own_limits)
+      or result.certainly.has(row)
+      or result.possibly.has(row)
   }
 
   claim is_busiest_first(result.certainly) and is_busiest_first(result.possibly)
@@ -503,14 +515,16 @@ pub fn Tracker.over(self, percentile: Percentile, limit: Int) -> Over {
   // No key is accused wrongly.
   claim every row in result.certainly {
     every truth: Int {
-      if @is_true_percentile(row.key, percentile, truth) { truth > limit }
+      if @is_true_percentile(row.key, percentile, truth) {
+        truth > limit_of(row.key, limit, own_limits)
+      }
     }
   }
 
-  // No key that's over the limit is passed off as fine.
+  // No key that's over its limit is passed off as fine.
   claim every key: Text {
     every truth: Int {
-      if @is_true_percentile(key, percentile, truth) and truth > limit {
+      if @is_true_percentile(key, percentile, truth) and truth > limit_of(key, limit, own_limits) {
         if @summaries.has(key) {
           (any row in result.certainly { row.key == key })
             or any row in result.possibly { row.key == key }
@@ -521,24 +535,35 @@ pub fn Tracker.over(self, percentile: Percentile, limit: Int) -> Over {
     }
   }
 
-  // Other keys are only suspected if the remainder has a slow reading, and never a busy key.
-  claim (result.others is :possibly_over(_)) == any value in @remainder.values { value > limit }
+  // Other keys are only suspected if the remainder has a reading over the usual limit, or one of
+  // them may be over its own. A busy key is never among them.
+  claim (result.others is :possibly_over(_))
+    == ((any value in @remainder.values { value > limit }) or any key, own in own_limits {
+      not @summaries.has(key) and @percentile(key, percentile) is some(range) and range.high > own
+    })
+
   claim if result.others is :possibly_over(most) {
     most * @max_keys <= @count
       and every _, summary in @summaries { most <= summary.histogram.count + summary.max_missed }
   }
 
-  certainly = @rows_where(percentile, range => range.verdict(limit) == :certainly_over)
-  possibly = @rows_where(percentile, range => range.verdict(limit) == :possibly_over)
+  certainly = @rows_where(percentile, (key, range) => {
+    range.verdict(own_limits.get(key) else limit) == :certainly_over
+  })
+
+  possibly = @rows_where(percentile, (key, range) => {
+    range.verdict(own_limits.get(key) else limit) == :possibly_over
+  })
 
   proof bar_is_low(self)
   has_slow_reading = @remainder.extremes() is some(range) and range.high > limit
 
-  Over {
-    certainly,
-    possibly,
-    others: if has_slow_reading { :possibly_over(@bar) } else { :not_over },
-  }
+  // A key without a histogram can be over a low limit of its own when no reading is over the usual.
+  may_be_over = has_slow_reading or own_limits.any((key, own) => {
+    not @summaries.has(key) and @percentile(key, percentile) is some(range) and range.high > own
+  })
+
+  Over { certainly, possibly, others: if may_be_over { :possibly_over(@bar) } else { :not_over } }
 }
 
 // With room for k keys, a key that has more than one in k of the readings has a histogram, and no
@@ -587,6 +612,11 @@ pub spec fn Tracker.tally_has_had(self, key: Str, at_least: Int) -> Bool {
   any reading in @history {
     @tallies.are_shared(key, reading.key) and reading.value >= at_least
   }
+}
+
+// The limit that applies to a key.
+pub spec fn limit_of(key: Str, usual: Int, own_limits: Map<Text, Int>) -> Int {
+  if own_limits.has(key) { own_limits[key] } else { usual }
 }
 
 // Whether the rows go from the most possible readings to the fewest, with ties in key order.

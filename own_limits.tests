@@ -1,0 +1,154 @@
+// Tests of `over` when some keys have limits of their own.
+
+import sim
+import ./busykeys { Over, Percentile, Range, Row, Tracker, budget_for }
+import ./plain { true_percentile }
+import ./samples {
+  Burst, Name, Room, Value, crowded_keys, ticket_buckets, tracker_of, tracker_with,
+}
+
+fn ask(tracker: Tracker, own_limits: List<(Text, Int)>, percentile: Percentile = 99) -> Over {
+  tracker.over(percentile, limit: 500, own_limits: Map.of_pairs(own_limits))
+}
+
+fn expect_listed(over: Over, certainly: [Text] = [], possibly: [Text] = []) {
+  expect over.certainly.map(row => row.key) == certainly
+  expect over.possibly.map(row => row.key) == possibly
+  expect over.others == :not_over
+}
+
+fn case_1() -> Tracker {
+  tracker_with(4, [("acme", 600), ("bolt", 40), ("cora", 700), ("cora", 700)])
+}
+
+test "a key's own limit replaces the usual one, whether it's higher or lower (case 1)" {
+  expect_listed(ask(case_1(), []), certainly: ["cora", "acme"])
+  expect_listed(ask(case_1(), [("acme", 1000), ("bolt", 30)]), certainly: ["cora", "bolt"])
+}
+
+test "a value that equals a key's own limit isn't over it (case 2)" {
+  expect_listed(ask(case_1(), [("acme", 600), ("bolt", 40)]), certainly: ["cora"])
+  expect_listed(ask(case_1(), [("acme", 599), ("bolt", 39)]), certainly: ["cora", "acme", "bolt"])
+}
+
+test "a key is certainly over only when its whole range is over its own limit (case 3)" {
+  tracker = tracker_with(4, [("acme", 100), ("acme", 200), ("acme", 300)])
+  expect tracker.percentile("acme", 50) == Range { low: 100, high: 300 }
+  expect_listed(ask(tracker, [("acme", 99)], 50), certainly: ["acme"])
+  expect_listed(ask(tracker, [("acme", each(100, 299))], 50), possibly: ["acme"])
+  expect_listed(ask(tracker, [("acme", 300)], 50))
+}
+
+// Acme has the histogram, and bolt's 10 and acme's 30 are in the remainder.
+fn case_4() -> Tracker { tracker_with(1, [("bolt", 10), ("acme", 30), ("acme", 20)]) }
+
+test "readings that a key may have missed count against its own limit (case 4)" {
+  expect case_4().busiest(99)
+    == [Row { key: "acme", range: Range { low: 20, high: 30 }, counted: 1, max_missed: 1 }]
+  expect_listed(ask(case_4(), [("acme", 19)]), certainly: ["acme"])
+  expect_listed(ask(case_4(), [("acme", 25)]), possibly: ["acme"])
+}
+
+test "limits for keys that were never seen, or are too long, change nothing (case 5)" {
+  tracker = case_1()
+  before = tracker.save()
+  over = ask(tracker, [("BOLT", 0), ("", 0), ("k".repeat(65), 0)])
+  expect_listed(over, certainly: ["cora", "acme"])
+  expect over == tracker.over(99, 500) and tracker.save() == before
+}
+
+test "a merged and loaded tracker takes own limits too (case 6)" {
+  var merged = tracker_with(2, [("acme", 10), ("acme", 20)])
+  merged.merge(tracker_with(2, [("acme", 600), ("acme", 700), ("bolt", 30)]))
+  loaded = Tracker.load(merged.save(), budget_for(2, ticket_buckets()))
+  expect_listed(ask(loaded, [("acme", 700), ("bolt", -1)]), certainly: ["bolt"])
+}
+
+test "a key without a histogram that may be over its own limit is owned up to in `others`" {
+  expect ask(case_4(), [("bolt", 9)])
+    == Over { certainly: [], possibly: [], others: :possibly_over(1) }
+
+  // The remainder's 30 is in another tally, and a key whose tally is empty has had no readings.
+  expect_listed(ask(case_4(), [("bolt", 10), ("unseen", Int.min_value())]))
+}
+
+test "a key that's too long is never suspected, even when every tally is in use" {
+  tracker = tracker_with(1, List.filled_by(1000, id => "{id}").map(key => (key[..], 40)))
+  expect_listed(ask(tracker, [("k".repeat(65), 0)]))
+  expect ask(tracker, [("k".repeat(64), 0)]).others is :possibly_over(_)
+}
+
+test "a higher own limit doesn't clear the keys that may share its key's slow reading" {
+  tracker = tracker_with(1, [("acme", 10), ("bolt", 600)])
+  expect ask(tracker, [("bolt", 1000)]).others == :possibly_over(1)
+}
+
+test "an own limit can be either end of Int" {
+  (least, most) = (Int.min_value(), Int.max_value())
+  tracker = tracker_with(3, [("acme", most), ("bolt", least), ("", least + 1)])
+  expect_listed(ask(tracker, [("acme", most), ("bolt", least), ("", least)]), certainly: [""])
+}
+
+test "a question with one limit takes no memory for own limits" {
+  tracker = case_1()
+  expect sim.bytes_allocated(() => { _ = tracker.over(99, 700) }) == 0
+}
+
+fn by_key(limits: [(Name, Value)]) -> Map<Text, Int> {
+  Map.of(limits, ((name, limit)) => (crowded_keys[Int(name)], Int(limit)))
+}
+
+test "the lists are those of asking once for each limit, and sorting them out by hand" (
+  max_keys: Room,
+  bursts: List<Burst>,
+  usual: Value,
+  limits: List<(Name, Value)>,
+) {
+  (tracker, own_limits) = (tracker_of(max_keys, bursts), by_key(limits))
+  percentile = Percentile(each(0, 50, 99))
+  var certainly = List<Row>(), possibly = List<Row>()
+  for row in tracker.busiest(percentile) {
+    alone = tracker.over(percentile, own_limits.get(row.key) else usual)
+    if alone.certainly.has(row) { certainly.push(row) }
+    if alone.possibly.has(row) { possibly.push(row) }
+  }
+
+  over = tracker.over(percentile, usual, own_limits)
+  expect over.certainly == certainly and over.possibly == possibly
+}
+
+test "own limits that equal the usual one change no answer" (
+  max_keys: Room,
+  bursts: List<Burst>,
+  usual: Value,
+  names: List<Name>,
+) {
+  tracker = tracker_of(max_keys, bursts)
+  expect tracker.over(90, usual, by_key(names.map(name => (name, usual))))
+    == tracker.over(90, usual)
+}
+
+test "no key is wrongly said to be over its own limit, or passed off as within it" (
+  max_keys: Room,
+  parts: (List<Burst>, List<Burst>),
+  limits: List<(Name, Value)>,
+) {
+  var tracker = tracker_of(max_keys, parts.0)
+  tracker.merge(tracker_of(max_keys, parts.1))
+  own_limits = by_key(limits)
+
+  // No reading is over 50, so with that as the usual limit only own limits can raise a doubt.
+  (usual, per_mille) = (each(25, 50), each(0, 500, 1000))
+  over = tracker.over(Percentile.units(per_mille * 1000), usual, own_limits)
+  for key in crowded_keys {
+    bursts = (parts.0 + parts.1).filter(burst => burst.key() == key)
+    values = bursts.flat_map(burst => burst.values.map(value => Int(value)))
+    is_over =
+      true_percentile(values, per_mille) is some(truth) and truth > (own_limits.get(key) else usual)
+    expect is_over or not over.certainly.any(row => row.key == key)
+    if is_over and not (over.certainly + over.possibly).any(row => row.key == key) {
+      expect not tracker.summaries.has(key)
+      expect over.others is :possibly_over(most) and values.size <= most
+    }
+  }
+}
