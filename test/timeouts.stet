@@ -1,7 +1,7 @@
 // Sends long streams with a few timeouts through trackers with README.md's buckets, and checks that
 // the list of keys that are possibly over stays short enough to act on.
 
-import busykeys { Buckets, Tracker }
+import busykeys { Buckets, Over, Tracker }
 
 const limit = 500
 const timeout = 30_000
@@ -59,8 +59,33 @@ fn check_ordinary_traffic(budget_bytes: Int, max_possibly: Size) {
   }
 }
 
+fn figures(over: Over) -> (Int, Int, Int) {
+  :possibly_over(most) = over.others else panic("other keys are not over")
+  (over.certainly.size, over.possibly.size, most)
+}
+
+// The slow keys are all given a higher limit. This is case 7 of own limits.
+fn check_own_limits() {
+  var tracker = new_tracker(1_000_000)
+  ensure(tracker.max_keys == 506, "there's room for 506 keys")
+  ordinary_traffic((key, value) => tracker.add(key, value))
+  ensure(figures(tracker.over(99, limit)) == (11, 32, 365), "one limit gives 11, 32 and 365")
+
+  var own_limits = Map<Text, Int>()
+  for id in 7..1 << 20 by 50 { own_limits["c{id}"] = 1500 }
+  ensure(own_limits.size == 20_972, "20,972 keys have their own limit")
+
+  start = Clock.monotonic()
+  over = tracker.over(99, limit, own_limits)
+  taken = Clock.monotonic() - start
+  Console.print("own limits: {figures(over)} in {taken}")
+  ensure(figures(over) == (0, 32, 365), "own limits give 0, 32 and 365")
+  ensure(taken < 1s, "that takes under a second")
+}
+
 fn main() {
   check_one_timeout()
   check_ordinary_traffic(1_000_000, max_possibly: 70)
   check_ordinary_traffic(10_000_000, max_possibly: 150)
+  check_own_limits()
 }
