@@ -35,6 +35,32 @@ acme is slow: 962 to 1000 ms
 
 [demo/main.stet](demo/main.stet) does the same for a million customers in 500 KB. Build it with `stet build demo/main.stet -o tmp/demo`, and run `tmp/demo`.
 
+## A customer with its own limit
+Give `over` a map of the keys that were promised something else. A key's own limit replaces the usual one, whether it's higher or lower, and only for that question.
+
+```stet
+import local/busykeys { Buckets, Tracker }
+
+fn main() {
+  buckets = Buckets.growing(from: 1, to: 60_000).with_edge(500).with_edge(50).with_edge(2000)
+  var tracker = Tracker.new(budget_bytes: 1_000_000, buckets)
+  for ms in 1..=1000 {
+    tracker.add("acme", ms)
+    tracker.add("globex", ms / 10)
+  }
+
+  // Acme only runs slow exports, and Globex pays for 50 ms.
+  own_limits = Map<Text, Int>.of_pairs([("acme", 2000), ("globex", 50)])
+  over = tracker.over(99, limit: 500, own_limits)
+  for row in over.certainly { Console.print("{row.key} is slow: {row.range} ms") }
+}
+```
+```text
+globex is slow: 93 to 100 ms
+```
+
+Only keys with a histogram are listed. If a key without one may be over its own limit, `others` is possibly over, and `tracker.percentile` gives that key's range. A higher own limit never clears `others`, since the remainder doesn't say whose readings were slow.
+
 ## One answer for many servers
 Percentiles can't be averaged, but trackers can be merged. Each server saves its tracker as bytes, and one program loads and merges them. Storing and sending the bytes is up to you.
 
@@ -76,14 +102,14 @@ Merging also makes "the last hour": keep twelve five-minute trackers, and have a
 | `tracker.add(key, value)` | Counts a reading. A key is text and a value is any Int. It fails with `KeyTooLong`, and counts nothing, if the key is over `max_key_bytes`. |
 | `tracker.percentile(key, percentile)` | Returns a `Range { low, high }`, or none if the key certainly has no readings. A key without a histogram gets a range from the remainder's smallest reading to its tally's slowest (see below). |
 | `tracker.busiest(percentile)` | Returns a `Row { key, range, counted, max_missed }` for each key that has a histogram, busiest first. |
-| `tracker.over(percentile, limit)` | Returns the rows that are `certainly` and `possibly` over the limit. `others` says whether keys without a histogram may be over too, and the most readings that any of those has. |
+| `tracker.over(percentile, limit, own_limits = Map())` | Returns the rows that are `certainly` and `possibly` over their limit, which is `limit` unless the key is in `own_limits`. That may have any keys, even unseen or too long ones, which are matched byte for byte. `others` says whether keys without a histogram may be over too, and the most readings that any of those has. |
 | `tracker.duplicate()` | Returns a separate tracker in the same state, such as a snapshot to report from. It takes as much memory again. A tracker can't be copied in any other way. |
 | `tracker.merge(other)` | Takes in all of `other`'s readings, and leaves `other` as it was. One that's taken in twice counts twice. It fails with `Mismatch`, which lists the `differences`, unless both have the same edges, `max_keys` and `max_key_bytes`. It fails with `TooManyReadings` if the total wouldn't fit an Int. A failure changes nothing. |
 | `tracker.save()` | Returns the tracker as bytes, which carry a version and a checksum. The full 1 MB trackers in [test/servers.stet](test/servers.stet) save to about 66 KB. |
 | `Tracker.load(bytes, budget_bytes)` | Makes the saved tracker again, with the room that it had. It fails with `BadBytes`, which is `not_a_tracker`, `unknown_version` or `damaged`. If the tracker doesn't fit the budget, it fails with `TooLargeToLoad`, which has the `needed_bytes`, before it takes any memory. One that an earlier version saved may need more than it was made with, if it has 512 to 2,047 edges or a `max_key_bytes` of 4 to 16 KB. |
 | `tracker.count`, `tracker.summaries`, `tracker.remainder` | Give the number of readings, each busy key's `histogram` and `max_missed`, and the shared histogram. A histogram has `count`, `counts`, `extremes()` and `percentile(percentile)`, which all leave out a key's missed readings. |
 
-A percentile runs from 0 to 100, with up to four decimal places. It means the smallest reading that at least that share of the key's readings are at or below. A value that equals the limit isn't over it.
+A percentile runs from 0 to 100, with up to four decimal places. It means the smallest reading that at least that share of the key's readings are at or below. A value that equals a key's limit isn't over it.
 
 ## What to expect
 - **Ranges narrow as a key stays busy.** The top of a p99 range stays as high as the missed readings could have been until the key has about 100 counted readings for each missed one. The bottom rises much sooner, so a slow key is soon `certainly` over, while a fast one that may have missed a slow reading is `possibly` over for a while. A larger budget means fewer missed readings.
@@ -93,7 +119,7 @@ A percentile runs from 0 to 100, with up to four decimal places. It means the sm
   - The reading was in the remainder when the key was promoted. That includes the readings of the key that it replaced. Later ones change nothing while it keeps its histogram, unless they come with a merge.
   - The key has too few counted readings to outweigh its missed ones, which are all taken to be that slow.
 
-  That gets more common as slow readings reach more of the tallies, and a larger budget has more tallies. Any key's fast reading in the remainder can also lower the bottom of a range, which may leave a slow key `possibly` over and not `certainly`. And one slow reading anywhere in the remainder is enough for `others` to be possibly over.
+  That gets more common as slow readings reach more of the tallies, and a larger budget has more tallies. Any key's fast reading in the remainder can also lower the bottom of a range, which may leave a slow key `possibly` over and not `certainly`. And one reading over the usual limit anywhere in the remainder is enough for `others` to be possibly over.
 - **Merging adds up the doubt too.** Where one side has no histogram for a key, the key may have missed as many readings as its tally there, within the range that side gives it. If there are more keys than room, those with the highest `counted + max_missed` keep their histograms, with ties in key order. A row's `max_missed` is raised if that sum would be below the number in `others`. With three or more trackers, the order of the merges can change the answers, though all of them are true.
 - **A checksum catches accidents, and not forgery.** Forged bytes can give wrong answers, or a count so high that `add` overflows, so only load bytes from servers that you trust.
 - **The hash is fixed,** so that answers repeat. Keys that are chosen to collide can widen a range, but can't make one wrong.

@@ -1,7 +1,7 @@
 // Tests of `over` when some keys have limits of their own.
 
 import sim
-import ./busykeys { Over, Percentile, Range, Row, Tracker, budget_for }
+import ./busykeys { Buckets, Over, Percentile, Range, Row, Tracker, budget_for }
 import ./plain { true_percentile }
 import ./samples {
   Burst, Name, Room, Value, crowded_keys, ticket_buckets, tracker_of, tracker_with,
@@ -92,6 +92,19 @@ test "an own limit can be either end of Int" {
 test "a question with one limit takes no memory for own limits" {
   tracker = case_1()
   expect sim.bytes_allocated(() => { _ = tracker.over(99, 700) }) == 0
+}
+
+test "README.md's customers with their own limits give the answer that it shows" {
+  buckets = Buckets.growing(from: 1, to: 60_000).with_edge(500).with_edge(50).with_edge(2000)
+  var tracker = Tracker.new(budget_bytes: 1_000_000, buckets)
+  for ms in 1..=1000 {
+    tracker.add("acme", ms)
+    tracker.add("globex", ms / 10)
+  }
+
+  over = ask(tracker, [("acme", 2000), ("globex", 50)])
+  expect_listed(over, certainly: ["globex"])
+  expect "{over.certainly[0].range}" == "93 to 100"
 }
 
 fn by_key(limits: [(Name, Value)]) -> Map<Text, Int> {
