@@ -137,9 +137,9 @@ For any sequence of readings and merges, so long as none of the readings passed 
 - If a key with a histogram has a `max_missed` of 0, its range lies within one bucket.
 - A row's key has had at least `counted` readings, and at most `max_missed` more.
 - A key with more than one in `max_keys` of the readings has a histogram, and no `max_missed` is above that share.
-- A key with a histogram is listed as certainly over a limit exactly when its whole range is over, and so its true percentile is too. It's listed as possibly over exactly when only part of its range is.
-- A key whose true percentile is over the limit is in one of those lists, if it has a histogram. If it has none, `others` says that such keys may be over, with a number of readings that's at least that key's.
-- `others` says so only if the remainder has a value over the limit. Its number is at most one in `max_keys` of the readings, and no more than any row's `counted + max_missed`.
+- A key with a histogram is listed as certainly over exactly when its whole range is over its limit, which is its own or else the usual one, and so its true percentile is too. It's listed as possibly over exactly when only part of its range is.
+- A key whose true percentile is over its limit is in one of those lists, if it has a histogram. If it has none, `others` says that such keys may be over, with a number of readings that's at least that key's.
+- `others` says so exactly when the remainder has a value over the usual limit, or a key without a histogram has a range that reaches past its own limit. Its number is at most one in `max_keys` of the readings, and no more than any row's `counted + max_missed`.
 - The rows of `busiest`, and of both lists of `over`, go from the highest `counted + max_missed` to the lowest, with ties in key order and no key twice.
 - No key's histogram is empty, and a tracker's `percentile`, `busiest` and `over` always end and never panic.
 - A duplicate has the same histograms and limits as its original, and all of these rules hold of it too.
@@ -165,7 +165,7 @@ Where the proofs stop:
 - That merging doesn't panic, that a `Mismatch` names the right differences, and that `TooLargeToLoad` comes only when the budget is too small, with the least that would do.
 - That the tracker's real memory is within its budget. The sizes of its parts were measured on a 64-bit native build, and a new toolchain could shift them.
   - The tests count the bytes that a tracker asks the heap for, as it fills and as its keys are replaced. A duplicate that fills up has to ask for no more than a new tracker does.
-  - [test/memory.sh](test/memory.sh) checks the process's peak for about 200 layouts while their keys are replaced, in programs with tasks and without. Small trackers are measured many at a time, since the allocator's own pages would blur just one.
+  - [test/memory.sh](test/memory.sh) checks the process's peak for about 200 layouts while their keys are replaced, in programs with tasks and without. Small trackers are measured many at a time, since the allocator's own pages would blur just one. With tasks those can be 2 MB each, and the part that's still free isn't counted as a tracker's (see [NOTES.md](NOTES.md)).
   - It does the same for trackers that are loaded and merged. The tests also count what `merge`, `save` and `load` ask the heap for while they run.
   - [test/million.stet](test/million.stet) checks it over ten million readings from a million keys.
 - That a tally's slowest is exactly as described above, and that missed readings widen a range no more than `max_missed` readings could, if each was at one end of the span that they're taken to lie in. The proofs would allow a lower bottom, and a top as high as any reading of a key with the same tally.
@@ -174,5 +174,6 @@ Where the proofs stop:
 - That the remainder's span is no wider than its readings.
 - Exactly when a key is promoted, and which key is demoted for it.
 - That the same readings give the same answers, and that a duplicate carries on as its original would.
+- That own limits which equal the usual one change no answer, and that asking leaves the saved bytes as they were.
 - That `busiest` and `over` take memory only for the rows that they return.
 - The defaults of 64 bytes and 10 percent, and the answers in the examples above.

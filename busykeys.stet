@@ -467,6 +467,14 @@ fn Tracker.rows_where(
       every i in 0..j { rows[i].key != rows[j].key }
     }
 
+    invariant every done, _ in @summaries {
+      if not _rest.has(done)
+          and @percentile(done, percentile) is some(found)
+          and is_wanted(done, found) {
+        any row in rows { row.key == done }
+      }
+    }
+
     range = @percentile(key, percentile) else never
     if not is_wanted(key, range) { continue }
     rows.push(Row { key, range, counted: summary.histogram.count, max_missed: summary.max_missed })
@@ -554,6 +562,21 @@ pub fn Tracker.over(
   possibly = @rows_where(percentile, (key, range) => {
     range.verdict(own_limits.get(key) else limit) == :possibly_over
   })
+
+  prove every row in @busiest(percentile) {
+    row.range.high <= limit_of(row.key, limit, own_limits)
+      or any listed in certainly + possibly { listed.key == row.key }
+  }
+
+  prove every key: Text {
+    every truth: Int {
+      if @summaries.has(key)
+          and @is_true_percentile(key, percentile, truth)
+          and truth > limit_of(key, limit, own_limits) {
+        (any row in certainly { row.key == key }) or any row in possibly { row.key == key }
+      }
+    }
+  }
 
   proof bar_is_low(self)
   has_slow_reading = @remainder.extremes() is some(range) and range.high > limit
