@@ -422,7 +422,6 @@ proof fn readings_are_kept(
   } by {
     missed_are_kept(first, rest, key)
     missed_are_kept(second, rest, key)
-    prove not is_among(key, ranked[..cut])
     prove is_among(key, ranked[cut..])
       or (not first.summaries.has(key) and not second.summaries.has(key))
     prove rest.has(key, first.counted_values(key)) and rest.has(key, second.counted_values(key))
