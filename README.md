@@ -129,7 +129,7 @@ A percentile runs from 0 to 100, with up to four decimal places. It means the sm
 - **Merging takes time by the budget,** however few readings there are. With 100 MB it took about 0.1 s, and saving and loading took less.
 
 ## What's proved
-For any sequence of readings and merges, so long as none of the readings passed through bytes:
+For any readings and merges, so long as none of the trackers came from `Tracker.load`:
 - The histograms and the remainder together count every reading exactly once, in total and in each bucket. A key is refused only if it's too long, and then nothing changes.
 - A key's true percentile lies in its reported range, whatever its missed readings were. That includes keys without a histogram.
 - The top of a key's range is never above the slowest reading of the keys that share its tally, itself included. So a key is only listed as over a limit, even possibly, if one of those has had a reading over it.
@@ -137,27 +137,28 @@ For any sequence of readings and merges, so long as none of the readings passed 
 - If a key with a histogram has a `max_missed` of 0, its range lies within one bucket.
 - A row's key has had at least `counted` readings, and at most `max_missed` more.
 - A key with more than one in `max_keys` of the readings has a histogram, and no `max_missed` is above that share.
-- A key with a histogram is listed as certainly over exactly when its whole range is over its limit, which is its own or else the usual one, and so its true percentile is too. It's listed as possibly over exactly when only part of its range is.
-- A key whose true percentile is over its limit is in one of those lists, if it has a histogram. If it has none, `others` says that such keys may be over, with a number of readings that's at least that key's.
-- `others` says so exactly when the remainder has a value over the usual limit, or a key without a histogram has a range that reaches past its own limit. Its number is at most one in `max_keys` of the readings, and no more than any row's `counted + max_missed`.
+- A key with a histogram is listed as certainly over exactly when its whole range is over its limit, and as possibly over exactly when only part of it is. Its limit is its own, or else the usual one.
+- A key that's listed as certainly over really is over its limit.
+- A key whose true percentile is over its limit is in one of those lists, if it has a histogram. If it has none, `others` is possibly over, and the key has had no more readings than the number given there.
+- `others` is possibly over exactly when the remainder has a reading over the usual limit, or a key without a histogram has a range that reaches past its own limit. Its number is at most one in `max_keys` of the readings, and no more than any row's `counted + max_missed`.
 - The rows of `busiest`, and of both lists of `over`, go from the highest `counted + max_missed` to the lowest, with ties in key order and no key twice.
 - No key's histogram is empty, and a tracker's `percentile`, `busiest` and `over` always end and never panic.
-- A duplicate has the same histograms and limits as its original, and all of these rules hold of it too.
+- A duplicate has the same histograms, room and key length as its original, and all of these rules hold of it too.
 - A merged tracker has the readings of both, each once. A merge is refused exactly when the edges, the room or the key length differ, or the total wouldn't fit an Int, and then nothing changes.
 
 For any bytes, even forged ones:
 - `Tracker.load` always ends and never panics, and the same goes for `percentile`, `busiest` and `over` on what it returns.
-- A loaded tracker has no more room, histograms or tallies, and no longer keys, than `budget_for` says the budget pays for. Its `count` is that of its histograms and its remainder together.
-- If some bytes load, then they fail with `BadBytes` once they're cut short, have more at the end or have any one byte changed.
+- A loaded tracker fits the budget that `load` was given, going by `budget_for`. Its `count` is that of its histograms and its remainder together.
+- Take any bytes that load, and cut them short, add more at the end or change any one byte. Loading them then fails with `BadBytes`.
 
 For any budget and buckets:
 - A tracker has room for as many keys as `budget_for` says its budget pays for, and is refused only if that's none. It never has more histograms, longer keys or more tallies than were paid for, and every histogram has the caller's buckets. That `budget_for` covers their real size is only tested.
 - `Buckets.of` and `with_edge` give exactly the edges that were asked for. Growing buckets run from `from` to `to`, and none is more than `percent` wide.
 
 Where the proofs stop:
-- For calls other than `load` and those three queries, they cover the calls that return. Overflow is checked at run time, and panics: it takes 2^63 readings, which forged bytes can claim, or a budget or key length far beyond any machine's memory. `Buckets.growing` checks that `0 <= from <= to` and `percent >= 0`, and panics if not.
+- Only `load`, `percentile`, `busiest` and `over` are proved never to panic. For the other calls, the rules hold whenever they return. Overflow is checked at run time, and panics: it takes 2^63 readings, which forged bytes can claim, or a budget or key length far beyond any machine's memory. `Buckets.growing` checks that `0 <= from <= to` and `percent >= 0`, and panics if not.
 - A budget that's more than the machine can give ends the program with an out-of-memory error, and not with a failure that you can catch.
-- They assume that Stet's libraries work as documented, and that memory doesn't run out.
+- The proofs assume that Stet's libraries work as documented, and that memory doesn't run out.
 
 ## What's only tested
 - That a loaded tracker's answers are true, and those of any tracker that takes one in. Bytes don't hold the readings, so the proofs about them stop there. The tests check that saved bytes load, and that the loaded tracker gives the same answers as its original, saves to the same bytes, and carries on alike through more readings and merges. [test/servers.stet](test/servers.stet) checks every key's range after seven servers' two million readings are saved, loaded and merged.
@@ -165,7 +166,7 @@ Where the proofs stop:
 - That merging doesn't panic, that a `Mismatch` names the right differences, and that `TooLargeToLoad` comes only when the budget is too small, with the least that would do.
 - That the tracker's real memory is within its budget. The sizes of its parts were measured on a 64-bit native build, and a new toolchain could shift them.
   - The tests count the bytes that a tracker asks the heap for, as it fills and as its keys are replaced. A duplicate that fills up has to ask for no more than a new tracker does.
-  - [test/memory.sh](test/memory.sh) checks the process's peak for about 200 layouts while their keys are replaced, in programs with tasks and without. Small trackers are measured many at a time, since the allocator's own pages would blur just one. With tasks those can be 2 MB each, and the part that's still free isn't counted as a tracker's (see [NOTES.md](NOTES.md)).
+  - [test/memory.sh](test/memory.sh) checks the process's peak for about 200 layouts while their keys are replaced, in programs with tasks and without. Small trackers are measured many at a time, since the allocator's own pages would blur just one. With tasks those can be 2 MB each, and the part that's still free isn't counted as a tracker's. So the process's peak can grow by more than the budget, and 1.5 MB more has been seen (see [REVIEWS.md](REVIEWS.md)).
   - It does the same for trackers that are loaded and merged. The tests also count what `merge`, `save` and `load` ask the heap for while they run.
   - [test/million.stet](test/million.stet) checks it over ten million readings from a million keys.
 - That a tally's slowest is exactly as described above, and that missed readings widen a range no more than `max_missed` readings could, if each was at one end of the span that they're taken to lie in. The proofs would allow a lower bottom, and a top as high as any reading of a key with the same tally.
