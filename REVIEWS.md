@@ -61,3 +61,91 @@ short of the last ticket.
    with the largest count, and its next `add` overflows. `Tracker.new` panics if given the largest
    Int to mean "no limit", and `Buckets.growing` if `from` is negative. I didn't try a budget that's
    just beyond the machine's memory.
+
+## 2027-01-09, at 9687ce3 (a second look)
+One bug found.
+
+### Bug: with tasks, a tracker that replaces another can take 4% more than its budget
+**Input.** Run this in an optimized build. It has one tracker at a time, like a server that starts
+afresh every five minutes.
+
+```stet
+import local/busykeys { Buckets, Tracker }
+import tasks
+import unix { Process }
+
+fn peak() -> Int {
+  :ok(_, _, bytes) = Process.resource_usage() else panic("no peak")
+  bytes
+}
+
+fn run() {
+  buckets = Buckets.of(List.filled_by(8192, edge => edge))
+  before = peak()
+  for _ in 0..20 {
+    var tracker = Tracker.new(1_000_000_000, buckets, max_key_bytes: 16_385)
+    for id in 0..tracker.max_keys {
+      key = id.zero_pad(16_385)
+      for value in 0..=8192 by 100 { tracker.add(key, value) }
+    }
+    Console.print("{peak() - before}")
+  }
+}
+
+fn main() { _ = tasks.all(() => run(), () => {}) }
+```
+
+**The right answer.** No line is above 1,000,000,000. TICKET.md and NOTES.md's rule 7 say that a
+tracker stays within its budget "with no exception", and the ticket's case 8 measures it this way.
+
+**What it did.** It printed 880,517,120 for the first tracker and 1,037,852,672 for the second, and
+settled at 1,039,298,560. With short keys such as "c17", it reached 1,035,284,480. Without tasks,
+it stayed at 802,492,416.
+
+This isn't the gap in NOTES.md's open question 2, or the first review's item 1. That one is put down
+to a process growing 2 MB at a time, and README.md says that 1.5 MB has been seen. This one grows
+with the budget and with the number of trackers. These were filled in the same way, with tasks:
+
+| Use | Edges | `max_key_bytes` | Allowed | The peak grew by |
+|-|-|-|-|-|
+| 20 trackers, one at a time | 8,192 | 17,000 | 100,000,000 | 103,030,784 |
+| The same | 2,048 | 66,000 | 100,000,000 | 103,194,624 |
+| One takes in 40 others, one at a time | 8,192 | 16,385 | 3 × 100,000,000 | 309,813,248 |
+| README.md's "last hour", for 100 windows | 8,192 | 16,385 | 14 × 100,000,000 | 1,456,734,208 |
+
+The last two rows allow a budget for each live tracker, and one more for the merge. The layouts are
+unusual: of 224 that I tried one at a time at 100 MB, 13 were over, and all of those had at least
+2,048 edges and a `max_key_bytes` above 16,384. In these uses, the worst with the default key length
+was "the last hour" with 4,096 edges and 10 MB each, at about 1% over. A layout of README.md's size
+was never over.
+
+I saw one more overshoot, but didn't separate it from the caller's own memory. A program with tasks
+used and freed 100 MB of 1 KB lists, and then filled a tracker of 100,000,000 with 2,048 edges and
+the default key length. Its peak grew by 113,795,072 in all.
+
+### What else I tried
+All of it was from a separate program, and none of it found a bug.
+- Two million readings split over 12 to 10,000 trackers, which were saved, loaded and merged in a
+  chain or a tree, with steady, drifting and disjoint keys. Every key's p99 range, count and listing
+  agreed with the sorted readings.
+- Native, JavaScript and WebAssembly builds gave the same answers and saved the same bytes, with
+  values at both ends of Int, and with counts doubled until the merge was refused.
+- Merging a tracker with itself, copying one, editing its readonly fields and building unsorted
+  buckets are all refused by the compiler. Negative budgets fail with the right message, and
+  `Buckets.growing` copes with the largest Int as `from`, `to` or `percent`.
+- Times with keys that differ only at their start, middle or end, with one key more than there's
+  room for, and with a `max_key_bytes` up to 50 MB. A million readings took under a second. With a
+  million edges and room for one key, they took up to 18 s.
+- The demo runs, and `stet release` passes in a clone, without the scripts.
+
+Like the first review, I didn't try a budget that's just beyond the machine's memory.
+
+### For the owner to decide
+The first review's seven items are still open. README.md names this gap too, but not its size:
+
+8. **Merging many trackers makes the lists much vaguer.** I gave README.md's tracker two million
+   readings from a million keys, with one key in 50 slow and one reading in 2,000 a timeout. At p99
+   and 500 ms, 10 keys were certainly over and 32 possibly. The same readings, split over 100
+   trackers and merged one by one, gave 11 and 138. Over 1,000 they gave 6 and 163, though only 12
+   of the listed keys were really over, and the number in `others` went from 330 to 654. Twelve
+   windows of a like stream about doubled `possibly`, from 34 to 74.
