@@ -1,6 +1,7 @@
 // Measures the peak memory of a process whose trackers are dropped and replaced, again and again.
 
 import busykeys { Buckets, Tracker }
+import random
 import ./peak { peak_bytes }
 
 // A process gets memory in large steps, so its peak may pass its trackers' budgets by this much.
@@ -10,9 +11,21 @@ const allowance_bytes = 2_097_152
 table Use       | budgets: Int {
   one_at_a_time | 1
   last_hour     | 14
+  collector     | 3
 }
 
-data Trial { use: Use, edges: Size, max_key_bytes: Size, budget_bytes: Int, rounds: Size }
+// The ways to make a key. Each leaves different gaps in the process's memory.
+type Making = padded | joined | any_length
+
+data Trial {
+  use: Use,
+  edges: Size,
+  max_key_bytes: Size,
+  budget_bytes: Int,
+  rounds: Size,
+  making: Making = :padded,
+  value_step: Size = 100,
+}
 
 // The ticket's cases 1 to 3.
 const cases: List<Trial> = [
@@ -39,6 +52,38 @@ const cases: List<Trial> = [
   },
 ]
 
+// Draws keys of 1 to 512 KB. Blocks fit worst beside others of nearly their size, so that's what
+// most of the histograms have.
+fn drawn(seed: Int) -> Trial {
+  var rng = random.new(u64(seed))
+  use: Use = if rng.chance(0.5) { :one_at_a_time } else { Use.all[rng.below(Use.all.size)] }
+  key_step = rng.between(40, 76)
+  steps_smaller = if rng.chance(0.7) { rng.below(3) } else { rng.between(-8, 16) }
+  Trial {
+    use,
+    edges: awkward_size(key_step - steps_smaller) / 8,
+    max_key_bytes: awkward_size(key_step),
+    budget_bytes: 70_000_000 / use.budgets,
+    rounds: 20,
+    making: Making.all[rng.below(Making.all.size)],
+
+    // This writes to each page of a histogram's counts, unless hashing the key would take too long.
+    value_step: max(512, awkward_size(key_step) / 64),
+  }
+}
+
+// Allocators round up the most just past a power of two, or each quarter of the way to the next.
+// Those are the steps, so step 40 is 1,025 bytes, and step 44 is 2,049.
+fn awkward_size(step: Int) -> Size { ((4 + step % 4) << (step / 4 - 2)) + 1 }
+
+fn Trial.key(self, id: Int) -> Text {
+  match @making {
+    :padded => id.zero_pad(@max_key_bytes)
+    :joined => "0".repeat(@max_key_bytes - 8) + id.zero_pad(8)
+    :any_length => id.zero_pad(@max_key_bytes - id * id * 7919 % (@max_key_bytes * 3 / 4))
+  }
+}
+
 fn Trial.empty(self, buckets: Buckets) -> Tracker {
   Tracker.new(@budget_bytes, buckets, @max_key_bytes)
 }
@@ -48,8 +93,8 @@ fn Trial.full(self, buckets: Buckets, round: Int) -> Tracker {
   var tracker = @empty(buckets)
   first_id = round * (tracker.max_keys / 2)
   for id in first_id..first_id + tracker.max_keys {
-    key = id.zero_pad(@max_key_bytes)
-    for value in 0..@edges by 100 { tracker.add(key, value) }
+    key = @key(id)
+    for value in 0..@edges by @value_step { tracker.add(key, value) }
     tracker.add(key, 1_000_000)
   }
 
@@ -71,6 +116,10 @@ fn Trial.play(self, buckets: Buckets) {
         for tracker in kept { hour.merge(tracker) }
       }
     }
+    :collector => {
+      var total = @empty(buckets)
+      for round in 0..@rounds { total.merge(@full(buckets, round)) }
+    }
   }
 }
 
@@ -88,7 +137,8 @@ fn Trial.is_within_budgets(self) -> Bool {
 
 // Measures one trial, since a process has only one peak.
 pub fn run() -> u8 {
-  [argument] = Env.args() else panic("the argument is a case's number")
+  [kind, argument] = Env.args() else panic("the arguments are `case` or `drawn`, and a number")
   number = argument.to_int() else panic("that isn't a number")
-  if cases[number - 1].is_within_budgets() { 0 } else { 1 }
+  trial = if kind == "case" { cases[number - 1] } else { drawn(seed: number) }
+  if trial.is_within_budgets() { 0 } else { 1 }
 }

@@ -1,14 +1,27 @@
 #!/bin/sh
-# Measures optimized programs that keep replacing their trackers.
+# Measures optimized programs that keep replacing their trackers: the ticket's cases, and drawn
+# trials with each allocator. The argument is how many to draw.
 set -eu
 
-stet build measure/replacing_with_tasks.stet -o tmp/replacing_with_tasks
+draws=${1:-60}
 
-jobs=""
-for number in 1 2 3; do
-  tmp/replacing_with_tasks "$number" &
-  jobs="$jobs $!"
+for program in replacing_plain replacing_with_tasks; do
+  stet build "measure/$program.stet" -o "tmp/$program"
 done
+
+# Takes a program, a kind of trial, and the first and last numbers.
+measure() {
+  status=0
+  for number in $(seq "$3" "$4"); do
+    report=$("tmp/$1" "$2" "$number") || { echo "FAILED in $1 $2 $number: $report"; status=1; }
+  done
+  return "$status"
+}
+
+measure replacing_with_tasks case 1 2 & jobs=$!
+measure replacing_with_tasks case 3 3 & jobs="$jobs $!"
+measure replacing_with_tasks drawn 1 "$draws" & jobs="$jobs $!"
+measure replacing_plain drawn 1 "$draws" & jobs="$jobs $!"
 
 failed=0
 for job in $jobs; do wait "$job" || failed=1; done
