@@ -32,6 +32,8 @@ pub const default_max_key_bytes = 64
 // The keys before position `swept` are known to be above the bar, so each key is looked at once for
 // each height of the bar.
 //
+// `spare_keys` are empty blocks for keys that are still to come, each for a place that's free.
+//
 // Only the proofs can see `history`, which is every reading so long as `has_history` is true. Bytes
 // don't hold the readings, so it's false for a loaded tracker, and for any that has taken one in.
 //
@@ -48,9 +50,11 @@ pub unique type Tracker {
   tallies: Tallies,
   bar: Int = 0,
   swept: Size = 0,
+  spare_keys: List<Text> = [],
 }
   // It holds no more than its budget paid for, and no method changes those limits.
-  claim @summaries.size <= @max_keys
+  claim @summaries.size + @spare_keys.size <= @max_keys
+  claim every text in @spare_keys { text.size == 0 }
   claim every key, _ in @summaries { key.size <= @max_key_bytes }
   claim every key: Text {
     key.size <= @max_key_bytes or readings_of(@history, key).size == 0
@@ -304,7 +308,8 @@ fn Tracker.promote(edit self, key: Str, value: Int) {
   spec missed = @known_readings(key)
   var summary = Summary.new(@remainder.buckets, @bar, @span_in_remainder(key), proof_only(missed))
   summary.add(value)
-  @summaries.put(copy_with_room(key, @max_key_bytes), summary)
+  free_places = @max_keys - @summaries.size
+  @summaries.put(copy_to_spare(key, @max_key_bytes, edit @spare_keys, free_places), summary)
   @count += 1
   @history = proof_only(@history + [Reading { key, value }])
 }
@@ -316,6 +321,24 @@ fn copy_with_room(key: Str, max_key_bytes: Size) -> Text {
 
   var text = ""
   text.reserve(max_key_bytes)
+  text.add(key)
+  text
+}
+
+// Neither allocator leaves gaps between blocks of up to this size.
+const small_key_bytes = 2048
+
+const keys_per_batch = 64
+
+// Does the same with a spare block, and takes large blocks in batches. Taken one at a time, they'd
+// lie between the caller's own copies of the keys, which leave gaps that are too small to reuse.
+fn copy_to_spare(key: Str, max_key_bytes: Size, edit spares: List<Text>, free_places: Int) -> Text {
+  if spares.is_empty() and max_key_bytes > small_key_bytes and free_places > 1 {
+    spares =
+      List.filled_by(min(free_places, keys_per_batch), _ => copy_with_room("", max_key_bytes))
+  }
+
+  var text = spares.pop() else return copy_with_room(key, max_key_bytes)
   text.add(key)
   text
 }

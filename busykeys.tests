@@ -328,14 +328,14 @@ test "a tracker stays within its budget while its keys are replaced again and ag
     sim.bytes_allocated(() => { tracker = Tracker.new(budget_bytes, buckets, max_key_bytes) })
 
   // A test can't see memory being freed, so this takes it that a demoted key gives back what a key
-  // takes. Anything else that a call asks for has to fit beside the full tracker.
-  var key_cost = 0
+  // takes alone. Anything else that a call asks for has to fit beside the full tracker.
+  var alone = Tracker.new(budget_for(1, buckets, max_key_bytes), buckets, max_key_bytes)
+  key_cost = sim.bytes_allocated(() => alone.add("", 1))
   for id in 0..max_keys * 20 {
     key = id.zero_pad(max_key_bytes)
     while not tracker.summaries.has(key) {
       asked = sim.bytes_allocated(() => tracker.add(key, id))
       if id < max_keys {
-        key_cost = asked
         held += asked
       } else if tracker.summaries.has(key) {
         expect held - key_cost + asked <= budget_bytes
@@ -346,6 +346,19 @@ test "a tracker stays within its budget while its keys are replaced again and ag
 
     expect sim.bytes_allocated(() => tracker.add(key, id)) == 0
   }
+}
+
+test "long keys come and go as short ones do, and a full tracker has no blocks to spare" {
+  max_keys = each(1, 2, 64, 65, 66, 130)
+  var short = small_tracker(max_keys)
+  var long = Tracker.with_room(max_keys, 3, short.remainder.buckets, max_key_bytes: 20_000)
+  for id in 0..max_keys * 3 {
+    short.add("{id}", id)
+    long.add("{id}", id)
+    expect long.spare_keys.size + long.summaries.size <= max_keys
+  }
+
+  expect long.busiest(50) == short.busiest(50) and long.spare_keys.is_empty()
 }
 
 test "a full tracker stays within its budget while `over` finds that no key is slow" {
