@@ -73,8 +73,19 @@ fn block_bytes(size: Int) -> Int {
 
 // The one in a program with tasks fits so few blocks of 4 to 16 KB in a 64 KB page that what's left
 // over counts too. A third more for all of them would cost some budgets over 6% of their keys.
+// Past 1 MB, a block has a mapping to itself.
 table packed_bytes(size: Int) -> Int {
-  4097..=12_288   => size * 133 / 100
-  12_289..=16_384 => 16_384
-  else            => size
+  4097..=12_288      => size * 133 / 100
+  12_289..=16_384    => 16_384
+  16_385..=1_048_576 => run_bytes(size)
+  else               => size
+}
+
+// In between, it takes a run of 4 KB pages, in one of four sizes for each doubling, with a page
+// more for a header from 64 KB up. All of that counts, since an earlier tracker may have written
+// where this one doesn't. A sixteenth more pays for what's left over between the runs.
+fn run_bytes(size: Int) -> Int {
+  rounded = size.round_up(1 << ((size - 1).bit_width() - 3))
+  header = if rounded >= 65_536 { 4096 } else { 0 }
+  (rounded + header) * 17 / 16
 }

@@ -42,21 +42,61 @@ fn earlier_block(size: Int) -> Int {
   size + 16 + if size <= 1024 { size / 4 } else { max(size / 4, 800) }
 }
 
-test "only histograms or keys of 4 to 16 KB cost a budget any keys, and at most 6% of them" {
-  edges = each(0, 98, 511, 512, 1032, 1535, 1536, 1637, 2047, 2048, 9000)
+test "up to 16 KB, only histograms or keys over 4 KB cost a budget any keys, and at most 6%" {
+  edges = each(0, 98, 511, 512, 1032, 1535, 1536, 1637, 2047)
   buckets = Buckets.of(List.filled_by(edges, edge => edge))
   budget_bytes = each(1_000_000, 100_000_000, 1_000_000_000_000)
 
   // Keys come whole, and the remainder and the edges cost more too. With a few dozen keys, that
   // shows as up to 1.1 keys beyond the 6%.
   rounding_hundredths = if budget_bytes == 1_000_000 { 110 } else { 0 }
-  for max_key_bytes in 0..=20_000 {
+  for max_key_bytes in 0..=16_384 {
     keys = keys_for(budget_bytes, buckets, max_key_bytes)
     earlier = earlier_keys(budget_bytes, edges, max_key_bytes)
-    if 512 <= edges <= 2047 or 4096 < max_key_bytes <= 16_384 {
+    if edges >= 512 or max_key_bytes > 4096 {
       expect keys <= earlier and keys * 100 >= earlier * 94 - rounding_hundredths
     } else {
       expect keys == earlier
     }
   }
+}
+
+// What some keys cost before a budget paid for the whole runs of pages that larger blocks take.
+fn bytes_before_runs(keys: Int, edges: Size, max_key_bytes: Size) -> Int {
+  (histogram, key) = (block_before_runs(8 * (edges + 1)), block_before_runs(max_key_bytes))
+  1024 + 2 * histogram + key + keys * (histogram + key + 866)
+}
+
+fn block_before_runs(size: Int) -> Int {
+  packed = if 4096 < size <= 12_288 { size * 133 / 100 } else { 0 }
+  max(earlier_block(size), if 12_288 < size <= 16_384 { 16_384 } else { packed })
+}
+
+test "only histograms or keys over 16 KB pay for runs, with at most a ninth of a budget's keys" {
+  edges = each(0, 98, 512, 1536, 2047, 2048, 4096, 7168, 8192, 9000, 65_536, 131_072)
+  buckets = Buckets.of(List.filled_by(edges, edge => edge))
+  keys = each(1, 2, 3, 4, 10, 1_000_000)
+  for kilobytes in 0..=1100 {
+    for max_key_bytes in [kilobytes * 1024, kilobytes * 1024 + 1] {
+      before = bytes_before_runs(keys, edges, max_key_bytes)
+      if edges < 2048 and max_key_bytes <= 16_384 {
+        expect bytes_for(keys, buckets, max_key_bytes) == before
+      } else {
+        room = keys_for(before, buckets, max_key_bytes) catch _ { 0 }
+        expect 0 <= keys - room <= min(keys.ceil_div(3), keys.ceil_div(9) + 1)
+      }
+    }
+  }
+}
+
+fn room_with(edges: Size, max_key_bytes: Size, budget_bytes: Int) -> Size {
+  keys_for(budget_bytes, Buckets.of(List.filled_by(edges, edge => edge)), max_key_bytes)
+}
+
+test "budgets have the room that the ticket asks for (cases 1, 2 and 4 of replacing)" {
+  expect room_with(1792, 65_537, 200_000_000) >= 1322
+  expect room_with(8192, 16_385, 100_000_000) >= 644
+  expect keys_for(1_000_000, Buckets.growing(from: 1, to: 60_000).with_edge(500), 64) == 506
+  expect room_with(1536, 64, 100_000_000) == 5763
+  expect room_with(2047, 16_384, 100_000_000) == 2387
 }
