@@ -9,6 +9,7 @@ import ./budget
 import ./envelope { Reader, Writer }
 import ./histograms
 import ./percentiles { is_percentile }
+import ./places { Place, copy_with_room }
 import ./summaries
 import ./tallies { Tallies, Tally }
 
@@ -32,7 +33,7 @@ pub const default_max_key_bytes = 64
 // The keys before position `swept` are known to be above the bar, so each key is looked at once for
 // each height of the bar.
 //
-// `spare_keys` are empty blocks for keys that are still to come, each for a place that's free.
+// `spares` is the memory that has been taken for keys that are still to come.
 //
 // Only the proofs can see `history`, which is every reading so long as `has_history` is true. Bytes
 // don't hold the readings, so it's false for a loaded tracker, and for any that has taken one in.
@@ -50,11 +51,11 @@ pub unique type Tracker {
   tallies: Tallies,
   bar: Int = 0,
   swept: Size = 0,
-  spare_keys: List<Text> = [],
+  spares: List<Place> = [],
 }
   // It holds no more than its budget paid for, and no method changes those limits.
-  claim @summaries.size + @spare_keys.size <= @max_keys
-  claim every text in @spare_keys { text.size == 0 }
+  claim @summaries.size + @spares.size <= @max_keys
+  claim every place in @spares { place.is_unused(@remainder.buckets) }
   claim every key, _ in @summaries { key.size <= @max_key_bytes }
   claim every key: Text {
     key.size <= @max_key_bytes or readings_of(@history, key).size == 0
@@ -306,41 +307,15 @@ fn Tracker.promote(edit self, key: Str, value: Int) {
 
   proof bar_is_low(self)
   spec missed = @known_readings(key)
-  var summary = Summary.new(@remainder.buckets, @bar, @span_in_remainder(key), proof_only(missed))
-  summary.add(value)
+  missed_within = @span_in_remainder(key)
   free_places = @max_keys - @summaries.size
-  @summaries.put(copy_to_spare(key, @max_key_bytes, edit @spare_keys, free_places), summary)
+  var place = places.next(edit @spares, free_places, @remainder.buckets, @max_key_bytes)
+  place.key.add(key)
+  var summary = Summary.new(take place.histogram, @bar, missed_within, proof_only(missed))
+  summary.add(value)
+  @summaries.put(take place.key, summary)
   @count += 1
   @history = proof_only(@history + [Reading { key, value }])
-}
-
-// Every key is kept in a block of the same size, so that any key can reuse a demoted one's. With
-// blocks of many sizes, a few keys that stay would hold on to pages that the others had left.
-fn copy_with_room(key: Str, max_key_bytes: Size) -> Text {
-  claim result == key
-
-  var text = ""
-  text.reserve(max_key_bytes)
-  text.add(key)
-  text
-}
-
-// Neither allocator leaves gaps between blocks of up to this size.
-const small_key_bytes = 2048
-
-const keys_per_batch = 64
-
-// Does the same with a spare block, and takes large blocks in batches. Taken one at a time, they'd
-// lie between the caller's own copies of the keys, which leave gaps that are too small to reuse.
-fn copy_to_spare(key: Str, max_key_bytes: Size, edit spares: List<Text>, free_places: Int) -> Text {
-  if spares.is_empty() and max_key_bytes > small_key_bytes and free_places > 1 {
-    spares =
-      List.filled_by(min(free_places, keys_per_batch), _ => copy_with_room("", max_key_bytes))
-  }
-
-  var text = spares.pop() else return copy_with_room(key, max_key_bytes)
-  text.add(key)
-  text
 }
 
 // Makes room for a key that's passing the bar, and returns true. If every place has a key that has

@@ -348,17 +348,19 @@ test "a tracker stays within its budget while its keys are replaced again and ag
   }
 }
 
-test "long keys come and go as short ones do, and a full tracker has no blocks to spare" {
+test "keys come and go alike in large blocks and small, and no block is made that has no place" {
   max_keys = each(1, 2, 64, 65, 66, 130)
-  var short = small_tracker(max_keys)
-  var long = Tracker.with_room(max_keys, 3, short.remainder.buckets, max_key_bytes: 20_000)
+  (edges, max_key_bytes) = each((4, 20_000), (300, 16))
+  buckets = Buckets.of(List.filled_by(edges, edge => edge * 10))
+  var small = small_tracker(max_keys)
+  var large = Tracker.with_room(max_keys, 3, buckets, max_key_bytes)
   for id in 0..max_keys * 3 {
-    short.add("{id}", id)
-    long.add("{id}", id)
-    expect long.spare_keys.size + long.summaries.size <= max_keys
+    small.add("{id}", id % 30)
+    large.add("{id}", id % 30)
+    expect large.spares.size + large.summaries.size <= max_keys
   }
 
-  expect long.busiest(50) == short.busiest(50) and long.spare_keys.is_empty()
+  expect large.busiest(50) == small.busiest(50) and large.spares.is_empty()
 }
 
 test "a full tracker stays within its budget while `over` finds that no key is slow" {

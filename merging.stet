@@ -221,7 +221,7 @@ fn combined_summary(first: Tracker, second: Tracker, key: Str, bar: Int) -> Summ
   claim is_combined(first, second, key, bar, result)
 
   // A copy of one of `second`'s histograms would keep its edges alive, which no budget pays for.
-  var summary = Summary.new(first.remainder.buckets, 0, none, proof_only([]))
+  var summary = Summary.new(Histogram.new(first.remainder.buckets), 0, none, proof_only([]))
   first.add_share(key, edit summary)
   second.add_share(key, edit summary)
   if summary.max_readings() < bar {

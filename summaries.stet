@@ -23,14 +23,15 @@ pub type Summary {
   claim is_permutation(@in_order, @missed + @histogram.values)
 
 internal fn Summary.new(
-  buckets: Buckets,
+  take histogram: Histogram,
   max_missed: Int,
   missed_within: Range?,
   missed: ProofOnly<List<Int>>,
 ) -> Summary {
   proved require missed.size <= max_missed and all_within(missed, missed_within)
+  proved require histogram.values.size == 0
 
-  Summary { histogram: Histogram.new(buckets), max_missed, missed_within, missed, in_order: missed }
+  Summary { histogram, max_missed, missed_within, missed, in_order: missed }
 }
 
 internal fn Summary.add(edit self, value: Int) {

@@ -3,7 +3,8 @@ import ./plain { true_percentile }
 
 // Each value from 0 to 100 has its own bucket, so only missed readings widen a range.
 fn summary_of(values: [Int], max_missed: Int, within: Range?) -> Summary {
-  var summary = Summary.new(Buckets.growing(0, 100, percent: 0), max_missed, within, proof_only([]))
+  histogram = Histogram.new(Buckets.growing(0, 100, percent: 0))
+  var summary = Summary.new(histogram, max_missed, within, proof_only([]))
   for value in values { summary.add(value) }
   summary
 }
