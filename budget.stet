@@ -83,9 +83,10 @@ table packed_bytes(size: Int) -> Int {
 
 // In between, it takes a run of 4 KB pages, in one of four sizes for each doubling, with a page
 // more for a header from 64 KB up. All of that counts, since an earlier tracker may have written
-// where this one doesn't. A sixteenth more pays for what's left over between the runs.
+// where this one doesn't. A little more pays for what's left over between the runs, which is
+// more for long ones.
 fn run_bytes(size: Int) -> Int {
   rounded = size.round_up(1 << ((size - 1).bit_width() - 3))
-  header = if rounded >= 65_536 { 4096 } else { 0 }
-  (rounded + header) * 17 / 16
+  run = rounded + if rounded >= 65_536 { 4096 } else { 0 }
+  run + if rounded > 131_072 { run / 16 } else { run / 32 }
 }
