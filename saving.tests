@@ -125,6 +125,25 @@ test "a tracker with as many readings as an Int can count can be saved" {
   expect answers(Tracker.load(tracker.save(), least_budget())) == answers(tracker)
 }
 
+test "a reading past the largest count is refused, and changes nothing (cases 5 and 6 of replacing)" {
+  var tracker = tracker_with(1, [("acme", 10)])
+  for _ in 0..62 {
+    tracker.merge(tracker.duplicate())
+    tracker.add("acme", 10)
+  }
+
+  bytes = tracker.save()
+  if each(false, true) { tracker = Tracker.load(bytes, least_budget()) }
+  expect tracker.add("acme", 10) fails _
+  expect tracker.add("bolt", 20) fails _
+  expect tracker.add("k".repeat(65), 10) fails KeyTooLong { key_bytes: 65, max_key_bytes: 64 }
+  expect tracker.save() == bytes
+
+  range = Range { low: 10, high: 10 }
+  expect tracker.busiest(99)
+    == [Row { key: "acme", range, counted: Int.max_value(), max_missed: 0 }]
+}
+
 test "saving asks the heap for its bytes, and loading for a budget, or nothing if it can't fit" {
   buckets = each(Buckets.of([]), Buckets.growing(1, 60_000))
   max_keys = each(1, 9, 129, 513)
