@@ -258,6 +258,7 @@ pub fn Tracker.duplicate(self) -> Tracker {
 
 // Counts one reading of a key. A key that's too long for the budget is refused and not counted.
 pub fn Tracker.add(edit self, key: Str, value: Int) fails KeyTooLong {
+  claim never panics
   claim terminates
   claim fails == (key.size > old @max_key_bytes)
   claim if succeeds {

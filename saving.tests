@@ -208,9 +208,23 @@ fn try_forgery(numbers: [Int]) {
   expect tracker.summaries.all((key, _) => key.size <= tracker.max_key_bytes)
   expect answers(Tracker.load(tracker.save(), budget_bytes)) == answers(tracker)
 
+  var added_to = tracker.duplicate()
+  for key in ["", "acme", "", ""] { expect_counted_or_unchanged(edit added_to, key) }
+
   tracker.merge(tracker.duplicate()) catch TooManyReadings(_) { return }
-  if tracker.count < Int.max_value() { tracker.add("", 1) }
+  expect_counted_or_unchanged(edit tracker, "")
   _ = answers(tracker)
+}
+
+fn expect_counted_or_unchanged(edit tracker: Tracker, key: Str) {
+  (count, bytes) = (tracker.count, tracker.save())
+  tracker.add(key, 1) catch _ {
+    expect count == Int.max_value() or key.size > tracker.max_key_bytes
+    expect tracker.save() == bytes
+    return
+  }
+
+  expect tracker.count == count + 1
 }
 
 const awkward: List<Int> = [
