@@ -166,6 +166,13 @@ KeyTooLong is Shown {
   }
 }
 
+// Each merge can double a count, and forged bytes can start from any, so this isn't out of reach.
+pub data TooManyReadings {}
+
+TooManyReadings is Shown {
+  fn text(self) -> Text { "that would be more readings than an Int can count" }
+}
+
 // Makes a tracker with room for as many keys as fit in `budget_bytes`. It allocates part of that at
 // once, and the rest as keys arrive.
 pub fn Tracker.new(
@@ -256,13 +263,15 @@ pub fn Tracker.duplicate(self) -> Tracker {
   }
 }
 
-// Counts one reading of a key. A key that's too long for the budget is refused and not counted.
-pub fn Tracker.add(edit self, key: Str, value: Int) fails KeyTooLong {
+// Counts one reading of a key. It's refused, and nothing changes, if the key is too long for the
+// budget, or else if the tracker has as many readings as an Int can count.
+pub fn Tracker.add(edit self, key: Str, value: Int) fails KeyTooLong | TooManyReadings {
   claim never panics
   claim terminates
-  claim fails == (key.size > old @max_key_bytes)
+  claim fails == (key.size > old @max_key_bytes or old @count == Int.max_value())
+  claim (fails KeyTooLong) == (key.size > old @max_key_bytes)
   claim if succeeds {
-    @history == old @history + [Reading { key, value }]
+    @count == old @count + 1 and @history == old @history + [Reading { key, value }]
   } else {
     identical(self, old self)
   }
@@ -270,6 +279,8 @@ pub fn Tracker.add(edit self, key: Str, value: Int) fails KeyTooLong {
   if key.size > @max_key_bytes {
     fail KeyTooLong { key_bytes: key.size, max_key_bytes: @max_key_bytes }
   }
+
+  if @count == Int.max_value() { fail TooManyReadings {} }
 
   if @summaries.position(key) is some(position) { return @add_to_summary(position, value) }
 

@@ -259,6 +259,15 @@ test "each refusal says which number was too large or too small" {
     == "a key has 6 bytes, but max_key_bytes is 4"
   expect "{BudgetTooSmall { budget_bytes: 9, needed_bytes: 2000 }}"
     == "budget_bytes is 9, but one key with these buckets needs 2000"
+  expect "{TooManyReadings {}}" == "that would be more readings than an Int can count"
+}
+
+fn add_and_pass_on(edit tracker: Tracker, key: Str) { tracker.add(key, 1) }
+
+test "a caller can pass on a refused reading, and print it" {
+  var tracker = small_tracker(1), printed = ""
+  add_and_pass_on(edit tracker, "k".repeat(17)) catch e { printed = "{e}" }
+  expect printed == "a key has 17 bytes, but max_key_bytes is 16"
 }
 
 test "a new tracker has the caller's buckets, and as many keys as its budget pays for" {

@@ -25,15 +25,6 @@ Difference is Shown {
   }
 }
 
-// Each merge can double a count, and forged bytes can start from any, so this isn't out of reach.
-pub data TooManyReadings {}
-
-TooManyReadings is Shown {
-  fn text(self) -> Text {
-    "the trackers together have more readings than an Int can count"
-  }
-}
-
 // Takes in all of `other`'s readings, and leaves `other` as it was. While it runs, it takes up to
 // one more budget. If it fails, nothing changes.
 pub fn Tracker.merge(edit self, other: Tracker) fails Mismatch | TooManyReadings {

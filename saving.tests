@@ -134,8 +134,8 @@ test "a reading past the largest count is refused, and changes nothing (cases 5 
 
   bytes = tracker.save()
   if each(false, true) { tracker = Tracker.load(bytes, least_budget()) }
-  expect tracker.add("acme", 10) fails _
-  expect tracker.add("bolt", 20) fails _
+  expect tracker.add("acme", 10) fails TooManyReadings {}
+  expect tracker.add("bolt", 20) fails TooManyReadings {}
   expect tracker.add("k".repeat(65), 10) fails KeyTooLong { key_bytes: 65, max_key_bytes: 64 }
   expect tracker.save() == bytes
 
