@@ -54,6 +54,7 @@ pub unique type Tracker {
   spares: List<Place> = [],
 }
   // It holds no more than its budget paid for, and no method changes those limits.
+  claim @max_keys >= 1
   claim @summaries.size + @spares.size <= @max_keys
   claim every place in @spares { place.is_unused(@remainder.buckets) }
   claim every key, _ in @summaries { key.size <= @max_key_bytes }
@@ -293,8 +294,10 @@ pub fn Tracker.add(edit self, key: Str, value: Int) fails KeyTooLong | TooManyRe
 }
 
 fn Tracker.add_to_summary(edit self, position: Size, value: Int) {
-  proved require position < @summaries.size
+  proved require position < @summaries.size and @count < Int.max_value()
+  claim never panics
 
+  proof summary_is_part_of_count(self, position)
   spec key = @summaries.key_at(position)
   @summaries.value_at(position).add(value)
   @count += 1
@@ -303,7 +306,7 @@ fn Tracker.add_to_summary(edit self, position: Size, value: Int) {
 
 fn Tracker.add_to_remainder(edit self, key: Str, value: Int, tally: Int) {
   proved require not @summaries.has(key) and tally == @tallies.get(key).count and tally < @bar
-  proved require key.size <= @max_key_bytes
+  proved require key.size <= @max_key_bytes and @count < Int.max_value()
 
   @tallies.raise(key, count: tally + 1, slowest: value)
   @remainder.add(value)
@@ -316,6 +319,7 @@ fn Tracker.promote(edit self, key: Str, value: Int) {
   proved require not @summaries.has(key)
     and @summaries.size < @max_keys
     and key.size <= @max_key_bytes
+    and @count < Int.max_value()
 
   proof bar_is_low(self)
   spec missed = @known_readings(key)
@@ -333,6 +337,9 @@ fn Tracker.promote(edit self, key: Str, value: Int) {
 // Makes room for a key that's passing the bar, and returns true. If every place has a key that has
 // passed it already, this raises the bar and returns false.
 fn Tracker.make_room(edit self) -> Bool {
+  proved require @count < Int.max_value()
+  claim never panics
+  claim @count == old @count
   claim if result {
     @summaries.size < @max_keys and @bar == old @bar
   } else {
@@ -345,6 +352,9 @@ fn Tracker.make_room(edit self) -> Bool {
   if @summaries.size < @max_keys { return true }
 
   while @swept < @summaries.size {
+    invariant @count == old @count
+
+    proof summary_is_part_of_count(self, @swept)
     if @summaries.value_at(@swept).max_readings() == @bar {
       @demote(@swept)
       return true
@@ -353,6 +363,7 @@ fn Tracker.make_room(edit self) -> Bool {
     @swept += 1
   }
 
+  proof bar_is_low(self)
   @bar += 1
   @swept = 0
   false
@@ -635,6 +646,11 @@ proof fn bar_is_low(tracker: Tracker) {
 
   prove tracker.summaries.values().sum(summary => summary.histogram.count + summary.max_missed)
     >= tracker.summaries.size * tracker.bar
+}
+
+proof fn summary_is_part_of_count(tracker: Tracker, position: Size) {
+  require position < tracker.summaries.size
+  claim tracker.summaries.value_at(position).possible() <= tracker.count
 }
 
 // How many counters the keys without a histogram share.
