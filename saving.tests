@@ -42,6 +42,31 @@ test "a tracker that was saved when its budget held more keys says what it needs
   expect answers(Tracker.load(bytes, needed_bytes)) == answers(earlier)
 }
 
+test "a tracker that's made as README.md says takes in an older one (case 7 of replacing)" {
+  // The last version had room for 44 of these keys in 1,000,000 bytes. This is its checksum.
+  buckets = Buckets.of(List.filled_by(2048, edge => edge))
+  var earlier = Tracker.new(budget_for(44, buckets), buckets)
+  earlier.add("acme", 10)
+  bytes = earlier.save()
+  expect codec.hex(bytes.last_items(8)) == "3d79202d164695f0"
+
+  needed_bytes = 1_014_968
+  expect Tracker.load(bytes, 1_000_000) fails TooLargeToLoad {
+    budget_bytes: 1_000_000,
+    needed_bytes,
+  }
+
+  older = Tracker.load(bytes, needed_bytes)
+  var same_budget = Tracker.new(1_000_000, buckets)
+  expect same_budget.merge(older) fails Mismatch { differences: [:max_keys(43, 44)] }
+
+  budget_bytes = budget_for(older.max_keys, buckets, older.max_key_bytes)
+  expect budget_bytes == needed_bytes
+  var service = Tracker.new(budget_bytes, buckets, older.max_key_bytes)
+  service.merge(older)
+  expect service.busiest(99).map(row => (row.key, row.counted, row.max_missed)) == [("acme", 1, 0)]
+}
+
 test "README.md's two servers give the answer that it shows" {
   saved = [1000, 400].map(slowest_ms => {
     var tracker = Tracker.new(1_000_000, Buckets.growing(from: 1, to: 60_000).with_edge(500))
