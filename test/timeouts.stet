@@ -83,9 +83,26 @@ fn check_own_limits() {
   ensure(taken < 1s, "that takes under a second")
 }
 
+// The readings are cut in order into equal parts, whose trackers are merged one by one.
+fn check_doubt_from_merging(parts: Int, possibly: Size) {
+  var trackers = List.filled_by(parts, _ => new_tracker(1_000_000)), n = 0
+  ordinary_traffic((key, value) => {
+    trackers[n * parts / 2_000_000].add(key, value)
+    n += 1
+  })
+
+  var total = new_tracker(1_000_000)
+  for tracker in trackers { total.merge(tracker) }
+  found = total.over(99, limit).possibly.size
+  ensure(found == possibly, "{parts} parts leave {possibly} keys possibly over, and not {found}")
+}
+
 fn main() {
   check_one_timeout()
   check_ordinary_traffic(1_000_000, max_possibly: 70)
   check_ordinary_traffic(10_000_000, max_possibly: 150)
   check_own_limits()
+  check_doubt_from_merging(parts: 1, possibly: 32)
+  check_doubt_from_merging(parts: 12, possibly: 61)
+  check_doubt_from_merging(parts: 100, possibly: 112)
 }
