@@ -1,19 +1,8 @@
 # Notes
 
-## Open questions
-1. Should a key's own limit count when that key has no histogram? The ticket only says that such a
-   key isn't listed. Rule 4 says that it can't be passed off as fine, so `others` is possibly over
-   when its range reaches past its own limit, even if no reading is over the usual one.
-2. Do the allocator's partly used pages count against a budget? Rule 7 is taken to cover a tracker's
-   blocks and the gaps between them, but not room that the rest of the program can still use. With
-   tasks, and where Linux gives huge pages, a process grows 2 MB at a time. So for one tracker of 4
-   to 42 MB, its peak was seen to grow by up to 1 MB more than the budget, as with 448 edges, keys
-   of 3,585 bytes and 23 MB. Paying for that would take keys from layouts that must hold as many as
-   today, and over 6% from others.
-
 ## Rules that must always hold
 These hold however trackers are merged, saved and loaded, and cover the readings of them all. Bytes
-that were forged on purpose may give wrong answers, but can't break rules 7 and 12.
+that were forged on purpose may give wrong answers, but can't break rules 7, 12 and 14.
 
 1. Every reading is counted exactly once, in its key's histogram or in the remainder.
 2. A key's true percentile lies in its reported range, whatever its missed readings were. That holds
@@ -24,8 +13,9 @@ that were forged on purpose may give wrong answers, but can't break rules 7 and 
 5. A key never missed more readings than is recorded for it.
 6. A busy key has its own histogram. With room for k keys, that is any key with more than one in k
    of the readings.
-7. A tracker stays within its memory budget, however many keys and readings arrive, with no
-   exception. So does a duplicate, a merged tracker and a loaded one.
+7. A tracker stays within its memory budget, however many keys and readings arrive, and however many
+   trackers came before it. So does a duplicate, a merged tracker and a loaded one. A process's peak
+   may pass their total by 2,097,152 bytes, once. What the caller used and freed doesn't count.
 8. Making one key's reading slower never raises the top of the range of a key that has another
    tally.
 9. Right after a merge, the answers are the same whichever tracker took in the other. Merging with
@@ -35,6 +25,7 @@ that were forged on purpose may give wrong answers, but can't break rules 7 and 
 11. Damaged bytes are refused, and never become a tracker.
 12. No bytes make loading, or a query of what was loaded, panic or hang.
 13. When no key has its own limit, every answer is as with one limit.
+14. Adding a reading either counts it once, or fails and changes nothing. It never panics.
 
 ## Other rules
 - While there is room, a key gets a histogram with its first reading. After that, it takes the place
@@ -63,6 +54,8 @@ that were forged on purpose may give wrong answers, but can't break rules 7 and 
 - Where a histogram or a key takes 4 to 16 KB, a budget pays for the looser packing of a program
   with tasks, in any program. That costs up to 6% of its keys. Keys come whole, so a small budget
   can lose about one more, and what was just enough for one key may now be refused.
+- With 2,048 edges or more, or a key length above 16,384, a budget pays for the whole run of pages
+  that each block takes. That may cost no more keys than is needed, and at most a third, rounded up.
 - A budget that the machine can't give is the caller's mistake, and may end the program.
 
 ### Own limits
@@ -97,8 +90,6 @@ that were forged on purpose may give wrong answers, but can't break rules 7 and 
   tracker, are cut short, have more at the end or have any one byte changed.
 - Loading is given a budget. If the saved tracker needs more, it fails and says how much, without
   first taking that memory. Damaged bytes are never mistaken for that.
-- It needs what a new tracker with that room needs. So one whose histograms or keys take 4 to 16 KB
-  each, saved before budgets paid for their packing, may need more than it was made with. To merge
-  it, make the other tracker with that larger budget too, so that both have the same room.
+- It needs what a new tracker with that room needs, even if an earlier version saved it.
 - A loaded tracker has the room that it was saved with, however large the budget.
 - Loading may take up to one more budget while it runs, and saving takes little more than its bytes.

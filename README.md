@@ -92,6 +92,25 @@ acme: 333 to 366 ms over 1400 requests
 
 Merging also makes "the last hour": keep twelve five-minute trackers, and have a new one take them all in.
 
+## After an upgrade
+A budget may hold fewer keys than it did in an earlier version, and trackers only merge if they have the same room. These settings are affected, and no others:
+
+| Edges | or `max_key_bytes` | Keys lost |
+|-|-|-|
+| 512 to 2,047 | 4,097 to 16,384 | Up to about 6%, in the version that brought own limits |
+| Some from 2,048 up | Some above 16,384 | Up to about 8%, in this version |
+
+Keys come whole, so a small budget can lose one more. With those settings, an older tracker may need a larger budget to load, and `TooLargeToLoad` says how much. It then won't merge with a new tracker of the old budget. To take it in, make a tracker with the same buckets, key length and room:
+
+```stet
+older = Tracker.load(bytes, needed_bytes)
+budget_bytes = budget_for(older.max_keys, buckets, older.max_key_bytes)
+var service = Tracker.new(budget_bytes, buckets, older.max_key_bytes)
+service.merge(older)
+```
+
+That budget is the refusal's `needed_bytes`. Give it to each server as you upgrade it, and leave the others on their old budget, so that all have the same room. For example, with 1,536 edges, a tracker of 1,000,000 bytes from before own limits has room for 59 keys, which now takes 1,057,302.
+
 ## Calls
 | Call | What it does |
 |-|-|
@@ -99,14 +118,14 @@ Merging also makes "the last hour": keep twelve five-minute trackers, and have a
 | `Buckets.of(edges)`, `buckets.with_edge(edge)` | Makes buckets from your own edges, or adds one. An edge is the largest value of its bucket. |
 | `Tracker.new(budget_bytes, buckets, max_key_bytes = 64)` | Makes a tracker with room for `max_keys` histograms. It fails with `BudgetTooSmall` if not even one fits. |
 | `budget_for(keys, buckets, max_key_bytes = 64)` | Returns the budget that has room for this many keys. With the buckets above, a key costs about 2 KB. |
-| `tracker.add(key, value)` | Counts a reading. A key is text and a value is any Int. It fails with `KeyTooLong`, and counts nothing, if the key is over `max_key_bytes`. |
+| `tracker.add(key, value)` | Counts a reading. A key is text and a value is any Int. It fails with `KeyTooLong` if the key is over `max_key_bytes`, or else with `TooManyReadings` if `count` is already the largest Int. A failure counts nothing and changes nothing. |
 | `tracker.percentile(key, percentile)` | Returns a `Range { low, high }`, or none if the key certainly has no readings. A key without a histogram gets a range from the remainder's smallest reading to its tally's slowest (see below). |
 | `tracker.busiest(percentile)` | Returns a `Row { key, range, counted, max_missed }` for each key that has a histogram, busiest first. |
 | `tracker.over(percentile, limit, own_limits = Map())` | Returns the rows that are `certainly` and `possibly` over their limit, which is `limit` unless the key is in `own_limits`. That may have any keys, even unseen or too long ones, which are matched byte for byte. `others` says whether keys without a histogram may be over too, and the most readings that any of those has. |
 | `tracker.duplicate()` | Returns a separate tracker in the same state, such as a snapshot to report from. It takes as much memory again. A tracker can't be copied in any other way. |
 | `tracker.merge(other)` | Takes in all of `other`'s readings, and leaves `other` as it was. One that's taken in twice counts twice. It fails with `Mismatch`, which lists the `differences`, unless both have the same edges, `max_keys` and `max_key_bytes`. It fails with `TooManyReadings` if the total wouldn't fit an Int. A failure changes nothing. |
 | `tracker.save()` | Returns the tracker as bytes, which carry a version and a checksum. The full 1 MB trackers in [test/servers.stet](test/servers.stet) save to about 66 KB. |
-| `Tracker.load(bytes, budget_bytes)` | Makes the saved tracker again, with the room that it had. It fails with `BadBytes`, which is `not_a_tracker`, `unknown_version` or `damaged`. If the tracker doesn't fit the budget, it fails with `TooLargeToLoad`, which has the `needed_bytes`, before it takes any memory. One that an earlier version saved may need more than it was made with, if it has 512 to 2,047 edges or a `max_key_bytes` of 4 to 16 KB. |
+| `Tracker.load(bytes, budget_bytes)` | Makes the saved tracker again, with the room that it had. It fails with `BadBytes`, which is `not_a_tracker`, `unknown_version` or `damaged`. If the tracker doesn't fit the budget, it fails with `TooLargeToLoad`, which has the `needed_bytes`, before it takes any memory. One that an earlier version saved may need more than it was made with (see [After an upgrade](#after-an-upgrade)). |
 | `tracker.count`, `tracker.summaries`, `tracker.remainder` | Give the number of readings, each busy key's `histogram` and `max_missed`, and the shared histogram. A histogram has `count`, `counts`, `extremes()` and `percentile(percentile)`, which all leave out a key's missed readings. |
 
 A percentile runs from 0 to 100, with up to four decimal places. It means the smallest reading that at least that share of the key's readings are at or below. A value that equals a key's limit isn't over it.
@@ -121,16 +140,18 @@ A percentile runs from 0 to 100, with up to four decimal places. It means the sm
 
   That gets more common as slow readings reach more of the tallies, and a larger budget has more tallies. Any key's fast reading in the remainder can also lower the bottom of a range, which may leave a slow key `possibly` over and not `certainly`. And one reading over the usual limit anywhere in the remainder is enough for `others` to be possibly over.
 - **Merging adds up the doubt too.** Where one side has no histogram for a key, the key may have missed as many readings as its tally there, within the range that side gives it. If there are more keys than room, those with the highest `counted + max_missed` keep their histograms, with ties in key order. A row's `max_missed` is raised if that sum would be below the number in `others`. With three or more trackers, the order of the merges can change the answers, though all of them are true.
-- **A checksum catches accidents, and not forgery.** Forged bytes can give wrong answers, or a count so high that `add` overflows, so only load bytes from servers that you trust.
+- **Many merges make `possibly` longer.** On the two million readings of [test/timeouts.stet](test/timeouts.stet), one tracker of 1 MB has 32 keys possibly over. Cut in order into 12 parts and merged one by one, they give 61, and in 100 parts, 112.
+- **A checksum catches accidents, and not forgery.** Forged bytes can give wrong answers, or a count so high that further readings and merges are refused, so only load bytes from servers that you trust.
 - **The hash is fixed,** so that answers repeat. Keys that are chosen to collide can widen a range, but can't make one wrong.
 - **Nothing ages.** Answers cover every reading that the tracker has counted or taken in. For "the last hour", merge trackers of shorter times.
 - **The budget covers the tracker,** including its keys, but not the rows that it returns. Each key takes `max_key_bytes`, however short it is. Part of the budget is allocated at once, so it has to be memory that you really have. A merge takes up to one more budget while it runs, and saving takes just its bytes.
-- **Adding is quick.** It took about 50 ns with a budget of 1 MB, and 200 ns with 100 MB. Now and then one call looks through all the tracked keys, which averages out to a step or two per reading.
+- **Replacing trackers takes no more memory.** A process's peak grows by no more than the budgets of the trackers that are alive together, and one more during a merge or a load, however many came before. A process gets memory in large steps, so allow 2,097,152 bytes on top, once for the whole process. Memory that your own code used and freed isn't the tracker's.
+- **Adding is quick.** It took about 50 ns with a budget of 1 MB, and 200 ns with 100 MB. Now and then one call looks through all the tracked keys, which averages out to a step or two per reading. If keys or histograms take over 2 KB each, one call may take the memory for the next 64.
 - **Merging takes time by the budget,** however few readings there are. With 100 MB it took about 0.1 s, and saving and loading took less.
 
 ## What's proved
 For any readings and merges, so long as none of the trackers came from `Tracker.load`:
-- The histograms and the remainder together count every reading exactly once, in total and in each bucket. A key is refused only if it's too long, and then nothing changes.
+- The histograms and the remainder together count every reading exactly once, in total and in each bucket.
 - A key's true percentile lies in its reported range, whatever its missed readings were. That includes keys without a histogram.
 - The top of a key's range is never above the slowest reading of the keys that share its tally, itself included. So a key is only listed as over a limit, even possibly, if one of those has had a reading over it.
 - A key that's too long gets no range. Nor does any other key without readings, while the remainder is empty.
@@ -148,15 +169,16 @@ For any readings and merges, so long as none of the trackers came from `Tracker.
 
 For any bytes, even forged ones:
 - `Tracker.load` always ends and never panics, and the same goes for `percentile`, `busiest` and `over` on what it returns.
+- `add` always ends and never panics, on any tracker, whatever was loaded or merged. It either raises `count` by one, or fails and changes nothing. It fails exactly when the key is too long or `count` is the largest Int, and with `KeyTooLong` exactly when the key is too long.
 - A loaded tracker fits the budget that `load` was given, going by `budget_for`. Its `count` is that of its histograms and its remainder together.
 - Take any bytes that load, and cut them short, add more at the end or change any one byte. Loading them then fails with `BadBytes`.
 
 For any budget and buckets:
-- A tracker has room for as many keys as `budget_for` says its budget pays for, and is refused only if that's none. It never has more histograms, longer keys or more tallies than were paid for, and every histogram has the caller's buckets. That `budget_for` covers their real size is only tested.
+- A tracker has room for as many keys as `budget_for` says its budget pays for, and is refused only if that's none. It never has more histograms (spare ones included), longer keys or more tallies than were paid for, and every histogram has the caller's buckets. That `budget_for` covers their real size is only tested.
 - `Buckets.of` and `with_edge` give exactly the edges that were asked for. Growing buckets run from `from` to `to`, and none is more than `percent` wide.
 
 Where the proofs stop:
-- Only `load`, `percentile`, `busiest` and `over` are proved never to panic. For the other calls, the rules hold whenever they return. Overflow is checked at run time, and panics: it takes 2^63 readings, which forged bytes can claim, or a budget or key length far beyond any machine's memory. `Buckets.growing` checks that `0 <= from <= to` and `percent >= 0`, and panics if not.
+- Only `load`, `add`, `percentile`, `busiest` and `over` are proved never to panic. For the other calls, the rules hold whenever they return. Overflow is checked at run time, and panics: it takes a budget or key length far beyond any machine's memory. `Buckets.growing` checks that `0 <= from <= to` and `percent >= 0`, and panics if not.
 - A budget that's more than the machine can give ends the program with an out-of-memory error, and not with a failure that you can catch.
 - The proofs assume that Stet's libraries work as documented, and that memory doesn't run out.
 
@@ -166,8 +188,9 @@ Where the proofs stop:
 - That merging doesn't panic, that a `Mismatch` names the right differences, and that `TooLargeToLoad` comes only when the budget is too small, with the least that would do.
 - That the tracker's real memory is within its budget. The sizes of its parts were measured on a 64-bit native build, and a new toolchain could shift them.
   - The tests count the bytes that a tracker asks the heap for, as it fills and as its keys are replaced. A duplicate that fills up has to ask for no more than a new tracker does.
-  - [test/memory.sh](test/memory.sh) checks the process's peak for about 200 layouts while their keys are replaced, in programs with tasks and without. Small trackers are measured many at a time, since the allocator's own pages would blur just one. With tasks those can be 2 MB each, and the part that's still free isn't counted as a tracker's. So the process's peak can grow by more than the budget, and 1.5 MB more has been seen (see [REVIEWS.md](REVIEWS.md)).
+  - [test/memory.sh](test/memory.sh) checks the process's peak for about 200 layouts while their keys are replaced, in programs with tasks and without. Small trackers are measured many at a time, since the allocator's own pages would blur just one.
   - It does the same for trackers that are loaded and merged. The tests also count what `merge`, `save` and `load` ask the heap for while they run.
+  - [test/replacing.sh](test/replacing.sh) checks the peak while trackers are replaced one at a time, kept for "the last hour" or taken in by a collector, for 60 drawn trials with tasks and without. Only this check gets the 2,097,152 bytes. Give it a number to draw more.
   - [test/million.stet](test/million.stet) checks it over ten million readings from a million keys.
 - That a tally's slowest is exactly as described above, and that missed readings widen a range no more than `max_missed` readings could, if each was at one end of the span that they're taken to lie in. The proofs would allow a lower bottom, and a top as high as any reading of a key with the same tally.
 - That making one key's reading slower never raises the top of the range of a key with another tally, and that adding other keys' readings doesn't change a key's range while it keeps its histogram.
@@ -177,4 +200,5 @@ Where the proofs stop:
 - That the same readings give the same answers, and that a duplicate carries on as its original would.
 - That own limits which equal the usual one change no answer, and that asking leaves the saved bytes as they were.
 - That `busiest` and `over` take memory only for the rows that they return.
+- Which settings lose keys after an upgrade, and how many, and the figures for many merges.
 - The defaults of 64 bytes and 10 percent, and the answers in the examples above.

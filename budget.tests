@@ -72,7 +72,7 @@ fn block_before_runs(size: Int) -> Int {
   max(earlier_block(size), if 12_288 < size <= 16_384 { 16_384 } else { packed })
 }
 
-test "only histograms or keys over 16 KB pay for runs, with at most a ninth of a budget's keys" {
+test "only histograms or keys over 16 KB pay for runs, with at most a twelfth of a budget's keys" {
   edges = each(0, 98, 512, 1536, 2047, 2048, 4096, 7168, 8192, 9000, 65_536, 131_072)
   buckets = Buckets.of(List.filled_by(edges, edge => edge))
   keys = each(1, 2, 3, 4, 10, 1_000_000)
@@ -83,7 +83,7 @@ test "only histograms or keys over 16 KB pay for runs, with at most a ninth of a
         expect bytes_for(keys, buckets, max_key_bytes) == before
       } else {
         room = keys_for(before, buckets, max_key_bytes) catch _ { 0 }
-        expect 0 <= keys - room <= min(keys.ceil_div(3), keys.ceil_div(9) + 1)
+        expect 0 <= keys - room <= min(keys.ceil_div(3), keys.ceil_div(12) + 1)
       }
     }
   }
@@ -99,4 +99,9 @@ test "budgets have the room that the ticket asks for (cases 1, 2 and 4 of replac
   expect keys_for(1_000_000, Buckets.growing(from: 1, to: 60_000).with_edge(500), 64) == 506
   expect room_with(1536, 64, 100_000_000) == 5763
   expect room_with(2047, 16_384, 100_000_000) == 2387
+}
+
+test "README.md's upgrade needs the budget that it gives" {
+  expect earlier_keys(1_000_000, edges: 1536, max_key_bytes: 64) == 59
+  expect bytes_for(59, Buckets.of(List.filled_by(1536, edge => edge)), 64) == 1_057_302
 }
