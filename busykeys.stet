@@ -498,6 +498,7 @@ fn Tracker.rows_where(
 
     range = @percentile(key, percentile) else never
     if not is_wanted(key, range) { continue }
+    prove 0 <= summary.possible() <= @count
     rows.push(Row { key, range, counted: summary.histogram.count, max_missed: summary.max_missed })
   }
 
