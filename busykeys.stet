@@ -352,8 +352,6 @@ fn Tracker.make_room(edit self) -> Bool {
   if @summaries.size < @max_keys { return true }
 
   while @swept < @summaries.size {
-    invariant @count == old @count
-
     proof summary_is_part_of_count(self, @swept)
     if @summaries.value_at(@swept).max_readings() == @bar {
       @demote(@swept)

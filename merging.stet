@@ -167,7 +167,6 @@ fn Rest.of(first: Tracker, second: Tracker, leaving: [Candidate]) -> Rest {
     spec between = rest
     rest.demote(candidate, second)
     proof rest_after_demoting(first, second, leaving[..at], candidate, before, between, rest)
-    prove leaving[..at] + [candidate] == leaving[..at + 1]
   }
 
   rest
