@@ -111,6 +111,8 @@ service.merge(older)
 
 That budget is the refusal's `needed_bytes`. Give it to each server as you upgrade it, and leave the others on their old budget, so that all have the same room. For example, with 1,536 edges, a tracker of 1,000,000 bytes from before own limits has room for 59 keys, which now takes 1,057,302.
 
+`add` can now fail with `TooManyReadings` too, so a function of yours that lists `fails KeyTooLong` has to list both.
+
 ## Calls
 | Call | What it does |
 |-|-|
