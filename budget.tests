@@ -93,12 +93,29 @@ fn room_with(edges: Size, max_key_bytes: Size, budget_bytes: Int) -> Size {
   keys_for(budget_bytes, Buckets.of(List.filled_by(edges, edge => edge)), max_key_bytes)
 }
 
-test "budgets have the room that the ticket asks for (cases 1, 2 and 4 of replacing)" {
-  expect room_with(1792, 65_537, 200_000_000) >= 1322
-  expect room_with(8192, 16_385, 100_000_000) >= 644
+test "budgets have exactly this much room, with small blocks and large" {
+  expect room_with(1792, 65_537, 200_000_000) == 1859
+  expect room_with(8192, 16_385, 100_000_000) == 901
   expect keys_for(1_000_000, Buckets.growing(from: 1, to: 60_000).with_edge(500), 64) == 506
   expect room_with(1536, 64, 100_000_000) == 5763
   expect room_with(2047, 16_384, 100_000_000) == 2387
+}
+
+fn budget_for_one_key(max_key_bytes: Size) -> Int { bytes_for(1, Buckets.of([]), max_key_bytes) }
+
+// These key lengths lie on either side of the sizes at which a block is priced differently.
+test budget_for_one_key {
+  1024      => 4560
+  1025      => 5650
+  4096      => 12_240
+  4097      => 12_866
+  12_288    => 34_654
+  12_289    => 34_736
+  16_384    => 42_960
+  16_385    => 44_208
+  65_537    => 179_376
+  131_073   => 358_832
+  1_048_577 => 2_623_442
 }
 
 test "README.md's upgrade needs the budget that it gives" {

@@ -214,6 +214,28 @@ test "the ends of Int can be counted, missed and used as limits" {
   expect tracker.over(50, most) == Over { certainly: [], possibly: [], others: :not_over }
 }
 
+test "with no edges, only a key's lowest and highest ranks are exact" {
+  var tracker = Tracker.new(budget_for(1, Buckets.of([])), Buckets.of([]))
+  for value in [5, -3, 9, 7] { tracker.add("acme", value) }
+  expect tracker.percentile("acme", 0) == Range { low: -3, high: -3 }
+  expect tracker.percentile("acme", 25) == Range { low: -3, high: -3 }
+  expect tracker.percentile("acme", 25.0001) == Range { low: -3, high: 9 }
+  expect tracker.percentile("acme", 75) == Range { low: -3, high: 9 }
+  expect tracker.percentile("acme", 75.0001) == Range { low: 9, high: 9 }
+}
+
+test "the percentile 99.9999 passes over one slow reading in a million, but not two" {
+  var tracker = tracker_after([])
+  tracker.add_times(999_999, "acme", 10)
+  tracker.add("acme", 600)
+  expect tracker.over(99.9999, 500) == Over { certainly: [], possibly: [], others: :not_over }
+
+  tracker.add("acme", 600)
+  range = Range { low: 501, high: 600 }
+  acme = Row { key: "acme", range, counted: 1_000_001, max_missed: 0 }
+  expect tracker.over(99.9999, 500) == Over { certainly: [acme], possibly: [], others: :not_over }
+}
+
 test "a key that's too long is refused, and changes nothing" {
   var tracker = Tracker.new(10_000, Buckets.of([]), max_key_bytes: 4)
   tracker.add("four", 1)
@@ -370,6 +392,29 @@ test "keys come and go alike in large blocks and small, and no block is made tha
   }
 
   expect large.busiest(50) == small.busiest(50) and large.spares.is_empty()
+}
+
+test "a duplicate, a loaded and a merged tracker fill up with long keys as their original does" {
+  (buckets, max_key_bytes) = (Buckets.of([10, 20, 30, 40, 500]), 20_000)
+  budget_bytes = budget_for(100, buckets, max_key_bytes)
+  var original = Tracker.new(budget_bytes, buckets, max_key_bytes)
+  for id in 0..3 { original.add("k{id}", id) }
+
+  var merged = Tracker.new(budget_bytes, buckets, max_key_bytes)
+  merged.merge(original)
+  (duplicate, loaded) = (original.duplicate(), Tracker.load(original.save(), budget_bytes))
+  var trackers: List<Tracker> = [original, duplicate, loaded, merged]
+
+  rows = List.filled_by(100, id => {
+    Row { key: "k{id}", range: Range { low: id, high: id }, counted: 1, max_missed: 0 }
+  })
+
+  for edit tracker in trackers {
+    for id in 3..100 { tracker.add("k{id}", id) }
+    expect tracker.busiest(99) == rows.sorted_by(row => row.key[..])
+  }
+
+  expect trackers.all(tracker => tracker.save() == trackers[0].save())
 }
 
 test "a full tracker stays within its budget while `over` finds that no key is slow" {

@@ -102,6 +102,18 @@ test "trackers with the same room can be merged, though their budgets differ (ca
   expect tracker.count == 9
 }
 
+test "trackers with the same edges can be merged, in whatever order those were given" {
+  (jumbled, rising) = (Buckets.of([20, 10, 20]), Buckets.of([10, 20]))
+  var first = Tracker.new(budget_for(2, jumbled), jumbled)
+  var second = Tracker.new(budget_for(2, rising), rising)
+  first.add("acme", 15)
+  second.add("acme", 5)
+  second.merge(first)
+  expect second.busiest(0)
+    == [Row { key: "acme", range: Range { low: 5, high: 5 }, counted: 2, max_missed: 0 }]
+  expect second.percentile("acme", 100) == Range { low: 15, high: 15 }
+}
+
 test "a refused merge says why in words" {
   expect "{Mismatch { differences: [:edges, :max_keys(1, 2), :max_key_bytes(64, 32)] }}"
     == "the trackers differ in their buckets' edges, max_keys (1 and 2), max_key_bytes (64 and 32)"
@@ -121,6 +133,29 @@ test "a merge that would have too many readings to count fails, and changes noth
   before = answers(tracker)
   expect tracker.merge(tracker.duplicate()) fails TooManyReadings {}
   expect answers(tracker) == before
+}
+
+test "merges can reach the largest count exactly, and a mismatch is then still named first" {
+  one_reading = tracker_with(1, [("acme", 10)])
+  var tracker = one_reading.duplicate()
+  for _ in 0..61 {
+    tracker.merge(tracker.duplicate())
+    tracker.add("acme", 10)
+  }
+
+  tracker.merge(tracker.duplicate())
+  expect tracker.count == 9_223_372_036_854_775_806
+  tracker.merge(one_reading)
+  expect tracker.count == 9_223_372_036_854_775_807
+
+  bytes = tracker.save()
+  tracker.merge(tracker_with(1, []))
+  expect tracker.merge(one_reading) fails TooManyReadings {}
+
+  var refusal = ""
+  tracker.merge(tracker_with(2, [("acme", 10)])) catch Mismatch(e) { refusal = "{e}" }
+  expect refusal == "the trackers differ in max_keys (1 and 2)"
+  expect tracker.save() == bytes
 }
 
 test "a merge asks the heap for no more than one budget" {

@@ -140,6 +140,18 @@ test "any edges, keys and values can be saved" (edges: List<Int>, readings: List
   expect answers(Tracker.load(tracker.save(), budget_bytes)) == answers(tracker)
 }
 
+test "a tracker whose key length is 0 counts just the empty key, and can be saved" {
+  budget_bytes = budget_for(2, ticket_buckets(), max_key_bytes: 0)
+  var tracker = Tracker.new(budget_bytes, ticket_buckets(), max_key_bytes: 0)
+  tracker.add("", 600)
+  expect tracker.add("ab", 10) fails KeyTooLong { key_bytes: 2, max_key_bytes: 0 }
+
+  loaded = Tracker.load(tracker.save(), budget_bytes)
+  empty = Row { key: "", range: Range { low: 600, high: 600 }, counted: 1, max_missed: 0 }
+  expect loaded.over(99, 500) == Over { certainly: [empty], possibly: [], others: :not_over }
+  expect loaded.percentile("ab", 99) is none
+}
+
 test "a tracker with as many readings as an Int can count can be saved" {
   var tracker = tracker_with(1, [("acme", 10)])
   while tracker.count < Int.max_value() {
