@@ -2,11 +2,11 @@ import sim
 import ./model { Model }
 import ./plain { true_percentile }
 import ./samples {
-  Burst, Room, add_bursts, answers, case_2, crowded_keys, full_tracker, ticket_buckets, tracker_of,
-  tracker_with,
+  Burst, Room, add_bursts, answers, with_a_missed_timeout, crowded_keys, full_tracker,
+  sample_buckets, tracker_of, tracker_with,
 }
 
-// Each of the ticket's merges is tried both ways round.
+// Has the test run twice, once with each tracker taking in the other, which has to stay as it was.
 fn merged_either_way(take first: Tracker, take second: Tracker) -> Tracker {
   var (one, other) = (first, second)
   if each(false, true) { swap(edit one, edit other) }
@@ -16,7 +16,7 @@ fn merged_either_way(take first: Tracker, take second: Tracker) -> Tracker {
   one
 }
 
-test "a key's histograms are added together (case 1)" {
+test "a key's histograms are added together" {
   tracker = merged_either_way(
     tracker_with(2, [("acme", 10), ("acme", 20)]),
     tracker_with(2, [("acme", 600), ("acme", 700), ("bolt", 30)]),
@@ -29,7 +29,7 @@ test "a key's histograms are added together (case 1)" {
   expect tracker.over(99, 500) == Over { certainly: [acme], possibly: [], others: :not_over }
 }
 
-test "a key may have missed its tally on the side where it has no histogram (case 2)" {
+test "a key may have missed its tally on the side where it has no histogram" {
   tracker = merged_either_way(
     tracker_with(1, List.filled(5, ("acme", 10))),
     tracker_with(1, [("bolt", 20), ("bolt", 20), ("acme", 30_000)]),
@@ -43,7 +43,7 @@ test "a key may have missed its tally on the side where it has no histogram (cas
     == Over { certainly: [], possibly: [acme], others: :possibly_over(2) }
 }
 
-test "a tie goes by key order, and the key that lost can come back (case 3)" {
+test "a tie goes by key order, and the key that lost can come back" {
   var tracker = merged_either_way(
     tracker_with(1, [("bolt", 10), ("bolt", 10)]),
     tracker_with(1, [("acme", 600), ("acme", 600)]),
@@ -59,7 +59,7 @@ test "a tie goes by key order, and the key that lost can come back (case 3)" {
   expect tracker.over(99, 500).others == :possibly_over(2)
 }
 
-test "a row is raised to the highest tally, which doesn't widen its range (case 4)" {
+test "a row is raised to the highest tally, which doesn't widen its range" {
   quiet = [("quiet", 600), ("quiet", 600)]
   tracker = merged_either_way(
     tracker_with(1, List.filled(3, ("acme", 10)) + quiet),
@@ -73,7 +73,7 @@ test "a row is raised to the highest tally, which doesn't widen its range (case 
 }
 
 fn expect_mismatch(keys: Size, buckets: Buckets, max_key_bytes: Size, expected: [Difference]) {
-  var tracker = case_2()
+  var tracker = with_a_missed_timeout()
   var other = Tracker.new(budget_for(keys, buckets, max_key_bytes), buckets, max_key_bytes)
   if each(false, true) { other.add("bolt", 40) }
   before = answers(other)
@@ -81,22 +81,22 @@ fn expect_mismatch(keys: Size, buckets: Buckets, max_key_bytes: Size, expected: 
   var differences = List<Difference>()
   tracker.merge(other) catch Mismatch(mismatch) { differences = mismatch.differences }
   expect differences == expected
-  expect answers(tracker) == answers(case_2()) and answers(other) == before
+  expect answers(tracker) == answers(with_a_missed_timeout()) and answers(other) == before
 }
 
-test "a merge of unlike trackers names what differs, and changes neither (case 5)" {
+test "a merge of unlike trackers names what differs, and changes neither" {
   match each(0..5) {
-    0 => expect_mismatch(2, ticket_buckets(), 64, [:max_keys(1, 2)])
-    1 => expect_mismatch(1, ticket_buckets().with_edge(50), 64, [:edges])
+    0 => expect_mismatch(2, sample_buckets(), 64, [:max_keys(1, 2)])
+    1 => expect_mismatch(1, sample_buckets().with_edge(50), 64, [:edges])
     2 => expect_mismatch(1, Buckets.of([10, 20, 30, 40, 501]), 64, [:edges])
-    3 => expect_mismatch(1, ticket_buckets(), 32, [:max_key_bytes(64, 32)])
+    3 => expect_mismatch(1, sample_buckets(), 32, [:max_key_bytes(64, 32)])
     else => expect_mismatch(3, Buckets.of([]), 8, [:edges, :max_keys(1, 3), :max_key_bytes(64, 8)])
   }
 }
 
-test "trackers with the same room can be merged, though their budgets differ (case 5)" {
-  var tracker = case_2()
-  var other = Tracker.new(budget_for(1, ticket_buckets()) + 1, ticket_buckets())
+test "trackers with the same room can be merged, though their budgets differ" {
+  var tracker = with_a_missed_timeout()
+  var other = Tracker.new(budget_for(1, sample_buckets()) + 1, sample_buckets())
   other.add("acme", 10)
   tracker.merge(other)
   expect tracker.count == 9
@@ -128,7 +128,7 @@ test "a tracker that's taken in twice counts twice" {
 }
 
 test "a merge that would have too many readings to count fails, and changes nothing" {
-  var tracker = case_2()
+  var tracker = with_a_missed_timeout()
   while tracker.count < 1 << 62 { tracker.merge(tracker.duplicate()) }
   before = answers(tracker)
   expect tracker.merge(tracker.duplicate()) fails TooManyReadings {}
@@ -170,7 +170,7 @@ test "a merge asks the heap for no more than one budget" {
 }
 
 test "a merged tracker's short keys take whole blocks, which any later key can reuse" {
-  var tracker = Tracker.new(2_000_000, ticket_buckets(), max_key_bytes: 400_000)
+  var tracker = Tracker.new(2_000_000, sample_buckets(), max_key_bytes: 400_000)
   tracker.add("acme", 10)
   other = tracker.duplicate()
   expect sim.bytes_allocated(() => tracker.merge(other)) >= 400_000
@@ -266,7 +266,7 @@ fn play(max_keys: Size, rounds: [Round], check: fn(Checked)) {
   }
 }
 
-test "merged trackers match a plain model of the ticket's rules" (
+test "merged trackers match a slow model that keeps every reading" (
   max_keys: Room,
   rounds: List<Round>,
 ) {

@@ -4,7 +4,7 @@ import sim
 import ./busykeys { Buckets, Over, Percentile, Range, Row, Tracker, budget_for }
 import ./plain { true_percentile }
 import ./samples {
-  Burst, Name, Room, Value, crowded_keys, ticket_buckets, tracker_of, tracker_with,
+  Burst, Name, Room, Value, crowded_keys, sample_buckets, tracker_of, tracker_with,
 }
 
 fn ask(tracker: Tracker, own_limits: List<(Text, Int)>, percentile: Percentile = 99) -> Over {
@@ -17,21 +17,26 @@ fn expect_listed(over: Over, certainly: [Text] = [], possibly: [Text] = []) {
   expect over.others == :not_over
 }
 
-fn case_1() -> Tracker {
+// Every key has had a histogram from its first reading, so each range at p99 is exact.
+fn with_nothing_missed() -> Tracker {
   tracker_with(4, [("acme", 600), ("bolt", 40), ("cora", 700), ("cora", 700)])
 }
 
-test "a key's own limit replaces the usual one, whether it's higher or lower (case 1)" {
-  expect_listed(ask(case_1(), []), certainly: ["cora", "acme"])
-  expect_listed(ask(case_1(), [("acme", 1000), ("bolt", 30)]), certainly: ["cora", "bolt"])
+test "a key's own limit replaces the usual one, whether it's higher or lower" {
+  expect_listed(ask(with_nothing_missed(), []), certainly: ["cora", "acme"])
+  expect_listed(ask(with_nothing_missed(), [("acme", 1000), ("bolt", 30)]), certainly: [
+    "cora", "bolt",
+  ])
 }
 
-test "a value that equals a key's own limit isn't over it (case 2)" {
-  expect_listed(ask(case_1(), [("acme", 600), ("bolt", 40)]), certainly: ["cora"])
-  expect_listed(ask(case_1(), [("acme", 599), ("bolt", 39)]), certainly: ["cora", "acme", "bolt"])
+test "a value that equals a key's own limit isn't over it" {
+  expect_listed(ask(with_nothing_missed(), [("acme", 600), ("bolt", 40)]), certainly: ["cora"])
+  expect_listed(ask(with_nothing_missed(), [("acme", 599), ("bolt", 39)]), certainly: [
+    "cora", "acme", "bolt",
+  ])
 }
 
-test "a key is certainly over only when its whole range is over its own limit (case 3)" {
+test "a key is certainly over only when its whole range is over its own limit" {
   tracker = tracker_with(4, [("acme", 100), ("acme", 200), ("acme", 300)])
   expect tracker.percentile("acme", 50) == Range { low: 100, high: 300 }
   expect_listed(ask(tracker, [("acme", 99)], 50), certainly: ["acme"])
@@ -40,36 +45,38 @@ test "a key is certainly over only when its whole range is over its own limit (c
 }
 
 // Acme has the histogram, and bolt's 10 and acme's 30 are in the remainder.
-fn case_4() -> Tracker { tracker_with(1, [("bolt", 10), ("acme", 30), ("acme", 20)]) }
-
-test "readings that a key may have missed count against its own limit (case 4)" {
-  expect case_4().busiest(99)
-    == [Row { key: "acme", range: Range { low: 20, high: 30 }, counted: 1, max_missed: 1 }]
-  expect_listed(ask(case_4(), [("acme", 19)]), certainly: ["acme"])
-  expect_listed(ask(case_4(), [("acme", 25)]), possibly: ["acme"])
+fn with_acme_promoted_late() -> Tracker {
+  tracker_with(1, [("bolt", 10), ("acme", 30), ("acme", 20)])
 }
 
-test "limits for keys that were never seen, or are too long, change nothing (case 5)" {
-  tracker = case_1()
+test "readings that a key may have missed count against its own limit" {
+  expect with_acme_promoted_late().busiest(99)
+    == [Row { key: "acme", range: Range { low: 20, high: 30 }, counted: 1, max_missed: 1 }]
+  expect_listed(ask(with_acme_promoted_late(), [("acme", 19)]), certainly: ["acme"])
+  expect_listed(ask(with_acme_promoted_late(), [("acme", 25)]), possibly: ["acme"])
+}
+
+test "limits for keys that were never seen, or are too long, change nothing" {
+  tracker = with_nothing_missed()
   before = tracker.save()
   over = ask(tracker, [("BOLT", 0), ("", 0), ("k".repeat(65), 0)])
   expect_listed(over, certainly: ["cora", "acme"])
   expect over == tracker.over(99, 500) and tracker.save() == before
 }
 
-test "a merged and loaded tracker takes own limits too (case 6)" {
+test "a merged and loaded tracker takes own limits too" {
   var merged = tracker_with(2, [("acme", 10), ("acme", 20)])
   merged.merge(tracker_with(2, [("acme", 600), ("acme", 700), ("bolt", 30)]))
-  loaded = Tracker.load(merged.save(), budget_for(2, ticket_buckets()))
+  loaded = Tracker.load(merged.save(), budget_for(2, sample_buckets()))
   expect_listed(ask(loaded, [("acme", 700), ("bolt", -1)]), certainly: ["bolt"])
 }
 
 test "a key without a histogram that may be over its own limit is owned up to in `others`" {
-  expect ask(case_4(), [("bolt", 9)])
+  expect ask(with_acme_promoted_late(), [("bolt", 9)])
     == Over { certainly: [], possibly: [], others: :possibly_over(1) }
 
   // The remainder's 30 is in another tally, and a key whose tally is empty has had no readings.
-  expect_listed(ask(case_4(), [("bolt", 10), ("unseen", Int.min_value())]))
+  expect_listed(ask(with_acme_promoted_late(), [("bolt", 10), ("unseen", Int.min_value())]))
 }
 
 test "a key that's too long is never suspected, even when every tally is in use" {
@@ -90,7 +97,7 @@ test "an own limit can be either end of Int" {
 }
 
 test "a question with one limit takes no memory for own limits" {
-  tracker = case_1()
+  tracker = with_nothing_missed()
   expect sim.bytes_allocated(() => { _ = tracker.over(99, 700) }) == 0
 }
 

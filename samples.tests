@@ -3,16 +3,16 @@
 import xxh
 import ./busykeys { Buckets, Over, Percentile, Range, Row, Tracker, budget_for }
 
-pub fn ticket_buckets() -> Buckets { Buckets.of([10, 20, 30, 40, 500]) }
+pub fn sample_buckets() -> Buckets { Buckets.of([10, 20, 30, 40, 500]) }
 
 pub fn tracker_with(max_keys: Size, readings: [(Str, Int)]) -> Tracker {
-  var tracker = Tracker.new(budget_for(max_keys, ticket_buckets()), ticket_buckets())
+  var tracker = Tracker.new(budget_for(max_keys, sample_buckets()), sample_buckets())
   for (key, value) in readings { tracker.add(key, value) }
   tracker
 }
 
-// The merged tracker of the ticket's case 2.
-pub fn case_2() -> Tracker {
+// A merged tracker in which acme has the only histogram, and may have missed a reading of 30,000.
+pub fn with_a_missed_timeout() -> Tracker {
   var tracker = tracker_with(1, List.filled(5, ("acme", 10)))
   tracker.merge(tracker_with(1, [("bolt", 20), ("bolt", 20), ("acme", 30_000)]))
   tracker

@@ -1,13 +1,14 @@
 import codec
 import sim
 import ./samples {
-  Burst, Room, add_bursts, answers, case_2, full_tracker, ticket_buckets, tracker_of, tracker_with,
+  Burst, Room, add_bursts, answers, with_a_missed_timeout, full_tracker, sample_buckets, tracker_of,
+  tracker_with,
 }
 
-fn least_budget() -> Int { budget_for(1, ticket_buckets()) }
+fn least_budget() -> Int { budget_for(1, sample_buckets()) }
 
-test "a loaded tracker answers, saves and carries on as its original does (case 6)" {
-  var original = case_2()
+test "a loaded tracker answers, saves and carries on as its original does" {
+  var original = with_a_missed_timeout()
   bytes = original.save()
   var loaded = Tracker.load(bytes, each(least_budget(), 1_000_000))
   expect answers(loaded) == answers(original) and loaded.save() == bytes
@@ -19,10 +20,10 @@ test "a loaded tracker answers, saves and carries on as its original does (case 
   }
 }
 
-test "a budget that's too small for a saved tracker says what it needs (case 6)" {
+test "a budget that's too small for a saved tracker says what it needs" {
   keys = each(1, 3)
-  bytes = if keys == 1 { case_2().save() } else { tracker_with(keys, []).save() }
-  needed_bytes = budget_for(keys, ticket_buckets())
+  bytes = if keys == 1 { with_a_missed_timeout().save() } else { tracker_with(keys, []).save() }
+  needed_bytes = budget_for(keys, sample_buckets())
   budget_bytes = each(needed_bytes - 1, 0, Int.min_value())
   expect Tracker.load(bytes, budget_bytes) fails TooLargeToLoad { budget_bytes, needed_bytes }
   expect "{TooLargeToLoad { budget_bytes: 9, needed_bytes: 2000 }}"
@@ -42,7 +43,7 @@ test "a tracker that was saved when its budget held more keys says what it needs
   expect answers(Tracker.load(bytes, needed_bytes)) == answers(earlier)
 }
 
-test "a tracker that's made as README.md says takes in an older one (case 7 of replacing)" {
+test "a tracker that's made as README.md says takes in an older one" {
   // The last version had room for 44 of these keys in 1,000,000 bytes. This is its checksum.
   buckets = Buckets.of(List.filled_by(2048, edge => edge))
   var earlier = Tracker.new(budget_for(44, buckets), buckets)
@@ -86,8 +87,8 @@ fn expect_bad(bytes: [u8]) {
   expect Tracker.load(bytes, 0) fails BadBytes(_)
 }
 
-test "bytes that are cut short, have more at the end or have a byte changed are refused (case 6)" {
-  var bytes = case_2().save()
+test "bytes that are cut short, have more at the end or have a byte changed are refused" {
+  var bytes = with_a_missed_timeout().save()
   for size in 0..bytes.size { expect_bad(bytes[..size]) }
   expect_bad(bytes + [0])
 
@@ -100,22 +101,23 @@ test "bytes that are cut short, have more at the end or have a byte changed are 
   }
 }
 
-// Other servers may hold these bytes, so they have to load for as long as version 1 does.
-const case_2_in_version_1: Text = "627573796b657973014a00000000000000"
+// What `with_a_missed_timeout` saves. Other servers may hold these bytes, so they have to load for
+// as long as version 1 does.
+const version_1_hex: Text = "627573796b657973014a00000000000000"
   + "0280010a14283c50e8070228e0d403040000000200000000000000000000000002e0d4030428000000"
   + "000000000000000000000000000000020861636d650214140a0202e0d403e0d403e9037e5951905040"
 
 test "version 1 of the bytes stays as it is" {
-  expect codec.hex(case_2().save()) == case_2_in_version_1
-  bytes = try codec.from_hex(case_2_in_version_1)
-  expect answers(Tracker.load(bytes, least_budget())) == answers(case_2())
+  expect codec.hex(with_a_missed_timeout().save()) == version_1_hex
+  bytes = try codec.from_hex(version_1_hex)
+  expect answers(Tracker.load(bytes, least_budget())) == answers(with_a_missed_timeout())
 }
 
 test "a tracker that has been through bytes is the same in every later reading and merge" (
   max_keys: Room,
   rounds: List<(List<Burst>, List<Burst>)>,
 ) {
-  budget_bytes = budget_for(max_keys, ticket_buckets())
+  budget_bytes = budget_for(max_keys, sample_buckets())
   var kept = tracker_of(max_keys, []), sent = tracker_of(max_keys, [])
   for (added, merged) in rounds {
     sent = Tracker.load(sent.save(), budget_bytes)
@@ -141,8 +143,8 @@ test "any edges, keys and values can be saved" (edges: List<Int>, readings: List
 }
 
 test "a tracker whose key length is 0 counts just the empty key, and can be saved" {
-  budget_bytes = budget_for(2, ticket_buckets(), max_key_bytes: 0)
-  var tracker = Tracker.new(budget_bytes, ticket_buckets(), max_key_bytes: 0)
+  budget_bytes = budget_for(2, sample_buckets(), max_key_bytes: 0)
+  var tracker = Tracker.new(budget_bytes, sample_buckets(), max_key_bytes: 0)
   tracker.add("", 600)
   expect tracker.add("ab", 10) fails KeyTooLong { key_bytes: 2, max_key_bytes: 0 }
 
@@ -162,7 +164,7 @@ test "a tracker with as many readings as an Int can count can be saved" {
   expect answers(Tracker.load(tracker.save(), least_budget())) == answers(tracker)
 }
 
-test "a reading past the largest count is refused, and changes nothing (cases 5 and 6 of replacing)" {
+test "a reading past the largest count is refused, and changes nothing" {
   var tracker = tracker_with(1, [("acme", 10)])
   for _ in 0..62 {
     tracker.merge(tracker.duplicate())
@@ -204,7 +206,7 @@ test "saving asks the heap for its bytes, and loading for a budget, or nothing i
 }
 
 test "a loaded tracker's short keys take whole blocks, which any later key can reuse" {
-  var tracker = Tracker.new(2_000_000, ticket_buckets(), max_key_bytes: 400_000)
+  var tracker = Tracker.new(2_000_000, sample_buckets(), max_key_bytes: 400_000)
   tracker.add("acme", 10)
   bytes = tracker.save()
   expect sim.bytes_allocated(() => { _ = Tracker.load(bytes, 2_000_000) }) >= 400_000
@@ -237,7 +239,7 @@ fn forge(numbers: [Int]) -> List<u8> {
 // Whatever loads has to fit its budget, and to stand every query, a merge and more readings.
 fn try_forgery(numbers: [Int]) {
   bytes = forge(numbers)
-  budget_bytes = budget_for(4, ticket_buckets())
+  budget_bytes = budget_for(4, sample_buckets())
   var tracker = Tracker.load(bytes, budget_bytes) catch _ { return }
   expect budget_for(tracker.max_keys, tracker.remainder.buckets, tracker.max_key_bytes)
     <= budget_bytes
@@ -293,7 +295,11 @@ test "no one forged number makes loading or a query panic" {
   }
 }
 
-test "nor do several" (max_keys: Room, bursts: List<Burst>, changes: List<(u16, u8)>) {
+test "no run of forged numbers makes loading or a query panic" (
+  max_keys: Room,
+  bursts: List<Burst>,
+  changes: List<(u16, u8)>,
+) {
   var numbers = numbers_in(tracker_of(max_keys, bursts).save())
   for (at, choice) in changes {
     was = copy numbers
@@ -338,7 +344,10 @@ test "forged rows that no readings could give are refused" {
 }
 
 test "a body with more at its end is refused, even with a good checksum" {
-  expect Tracker.load(forge(numbers_in(case_2().save()) + [0]), 100_000) fails BadBytes.damaged
+  expect Tracker.load(
+    forge(numbers_in(with_a_missed_timeout().save()) + [0]),
+    100_000,
+  ) fails BadBytes.damaged
 }
 
 test "a few forged bytes can't ask for a huge tracker, even from a huge budget" {

@@ -1,5 +1,5 @@
 // Measures one large tracker whose histograms take just over 12 KB, in a program with tasks. Its
-// allocator packs that size more loosely than any other. This is case 8 of own limits.
+// allocator packs that size more loosely than any other.
 
 import busykeys { Buckets, Tracker }
 import tasks

@@ -27,7 +27,7 @@ data Trial {
   value_step: Size = 100,
 }
 
-// The ticket's cases 1 to 3.
+// Long runs with blocks over 16 KB, which outgrow their budgets if those blocks leave gaps.
 const cases: List<Trial> = [
   Trial {
     use: :one_at_a_time,

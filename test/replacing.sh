@@ -1,5 +1,5 @@
 #!/bin/sh
-# Measures optimized programs that keep replacing their trackers: the ticket's cases, and drawn
+# Measures optimized programs that keep replacing their trackers: three long trials, and drawn
 # trials with each allocator. The argument is how many to draw.
 set -eu
 

@@ -12,8 +12,9 @@ fn ensure(is_true: Bool, what: Str) {
   if not is_true { panic("not true: {what}") }
 }
 
-// The ticket's case 7. `server_for` is given a reading's number and its customer's. `expected` is
-// how many keys are certainly over, how many possibly, and the number for other keys.
+// Seven servers share the readings, and are then saved, loaded and merged. `server_for` is given a
+// reading's number and its customer's. `expected` is how many keys are certainly over, how many
+// possibly, and the number for other keys.
 fn check_seven_servers(server_for: fn(Int, Int) -> Int, expected: (Int, Int, Int)) {
   var servers = List.filled_by(7, _ => new_tracker(1_000_000))
   var values_by_key = Map<Text, List<Int>>(), x = 1
@@ -51,7 +52,7 @@ fn check_seven_servers(server_for: fn(Int, Int) -> Int, expected: (Int, Int, Int
   ensure(found == expected, "{found} is {expected}")
 }
 
-// The ticket's case 8.
+// Two full trackers with no key in common merge quickly, and the first keys in order stay.
 fn check_two_large_trackers() {
   budget_bytes = 100_000_000
   var even = new_tracker(budget_bytes), odd = new_tracker(budget_bytes)

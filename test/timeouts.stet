@@ -64,7 +64,7 @@ fn figures(over: Over) -> (Int, Int, Int) {
   (over.certainly.size, over.possibly.size, most)
 }
 
-// The slow keys are all given a higher limit. This is case 7 of own limits.
+// The slow keys are all given a higher limit.
 fn check_own_limits() {
   var tracker = new_tracker(1_000_000)
   ensure(tracker.max_keys == 506, "there's room for 506 keys")
