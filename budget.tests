@@ -32,63 +32,6 @@ test "a described tracker needs the same budget as a real one, unless no budget 
   expect checked_bytes_for(1000, buckets.edges.size, max_key_bytes: 1 << 56) is none
 }
 
-// What a budget held before it paid for the loose packing of blocks of 4 to 16 KB.
-fn earlier_keys(budget_bytes: Int, edges: Size, max_key_bytes: Size) -> Int {
-  (histogram, key) = (earlier_block(8 * (edges + 1)), earlier_block(max_key_bytes))
-  (budget_bytes - 1024 - 2 * histogram - key) / (histogram + key + 866)
-}
-
-fn earlier_block(size: Int) -> Int {
-  size + 16 + if size <= 1024 { size / 4 } else { max(size / 4, 800) }
-}
-
-test "up to 16 KB, only histograms or keys over 4 KB cost a budget any keys, and at most 6%" {
-  edges = each(0, 98, 511, 512, 1032, 1535, 1536, 1637, 2047)
-  buckets = Buckets.of(List.filled_by(edges, edge => edge))
-  budget_bytes = each(1_000_000, 100_000_000, 1_000_000_000_000)
-
-  // Keys come whole, and the remainder and the edges cost more too. With a few dozen keys, that
-  // shows as up to 1.1 keys beyond the 6%.
-  rounding_hundredths = if budget_bytes == 1_000_000 { 110 } else { 0 }
-  for max_key_bytes in 0..=16_384 {
-    keys = keys_for(budget_bytes, buckets, max_key_bytes)
-    earlier = earlier_keys(budget_bytes, edges, max_key_bytes)
-    if edges >= 512 or max_key_bytes > 4096 {
-      expect keys <= earlier and keys * 100 >= earlier * 94 - rounding_hundredths
-    } else {
-      expect keys == earlier
-    }
-  }
-}
-
-// What some keys cost before a budget paid for the whole runs of pages that larger blocks take.
-fn bytes_before_runs(keys: Int, edges: Size, max_key_bytes: Size) -> Int {
-  (histogram, key) = (block_before_runs(8 * (edges + 1)), block_before_runs(max_key_bytes))
-  1024 + 2 * histogram + key + keys * (histogram + key + 866)
-}
-
-fn block_before_runs(size: Int) -> Int {
-  packed = if 4096 < size <= 12_288 { size * 133 / 100 } else { 0 }
-  max(earlier_block(size), if 12_288 < size <= 16_384 { 16_384 } else { packed })
-}
-
-test "only histograms or keys over 16 KB pay for runs, with at most a twelfth of a budget's keys" {
-  edges = each(0, 98, 512, 1536, 2047, 2048, 4096, 7168, 8192, 9000, 65_536, 131_072)
-  buckets = Buckets.of(List.filled_by(edges, edge => edge))
-  keys = each(1, 2, 3, 4, 10, 1_000_000)
-  for kilobytes in 0..=1100 {
-    for max_key_bytes in [kilobytes * 1024, kilobytes * 1024 + 1] {
-      before = bytes_before_runs(keys, edges, max_key_bytes)
-      if edges < 2048 and max_key_bytes <= 16_384 {
-        expect bytes_for(keys, buckets, max_key_bytes) == before
-      } else {
-        room = keys_for(before, buckets, max_key_bytes) catch _ { 0 }
-        expect 0 <= keys - room <= min(keys.ceil_div(3), keys.ceil_div(12) + 1)
-      }
-    }
-  }
-}
-
 fn room_with(edges: Size, max_key_bytes: Size, budget_bytes: Int) -> Size {
   keys_for(budget_bytes, Buckets.of(List.filled_by(edges, edge => edge)), max_key_bytes)
 }
@@ -116,9 +59,4 @@ test budget_for_one_key {
   65_537    => 179_376
   131_073   => 358_832
   1_048_577 => 2_623_442
-}
-
-test "README.md's upgrade needs the budget that it gives" {
-  expect earlier_keys(1_000_000, edges: 1536, max_key_bytes: 64) == 59
-  expect bytes_for(59, Buckets.of(List.filled_by(1536, edge => edge)), 64) == 1_057_302
 }

@@ -243,6 +243,28 @@ test "a key that's too long is refused, and changes nothing" {
   expect tracker.count == 1 and tracker.summaries.size == 1 and tracker.remainder.count == 0
 }
 
+test "a reading past the largest count is refused, and changes nothing" {
+  var tracker = tracker_after([("acme", 10)])
+  for _ in 0..62 {
+    tracker.merge(tracker.duplicate())
+    tracker.add("acme", 10)
+  }
+
+  bytes = tracker.save()
+  if each(false, true) {
+    tracker = Tracker.load(bytes, budget_for(1, tracker.remainder.buckets))
+  }
+
+  expect tracker.add("acme", 10) fails TooManyReadings {}
+  expect tracker.add("bolt", 20) fails TooManyReadings {}
+  expect tracker.add("k".repeat(65), 10) fails KeyTooLong { key_bytes: 65, max_key_bytes: 64 }
+  expect tracker.save() == bytes
+
+  range = Range { low: 10, high: 10 }
+  expect tracker.busiest(99)
+    == [Row { key: "acme", range, counted: Int.max_value(), max_missed: 0 }]
+}
+
 test "a key that's too long has no range, even when every tally is in use" {
   var tracker = small_tracker(1, counters: 1)
   tracker.add("a", 5)

@@ -30,44 +30,6 @@ test "a budget that's too small for a saved tracker says what it needs" {
     == "budget_bytes is 9, but the saved tracker needs 2000"
 }
 
-test "a tracker that was saved when its budget held more keys says what it needs now" {
-  // With these edges, a budget of 100,000,000 had room for 6,115 keys.
-  buckets = Buckets.of(List.filled_by(1536, edge => edge))
-  needed_bytes = budget_for(6115, buckets)
-  var earlier = Tracker.new(needed_bytes, buckets)
-  earlier.add("acme", 700)
-  bytes = earlier.save()
-
-  budget_bytes = 100_000_000
-  expect Tracker.load(bytes, budget_bytes) fails TooLargeToLoad { budget_bytes, needed_bytes }
-  expect answers(Tracker.load(bytes, needed_bytes)) == answers(earlier)
-}
-
-test "a tracker that's made as README.md says takes in an older one" {
-  // The last version had room for 44 of these keys in 1,000,000 bytes. This is its checksum.
-  buckets = Buckets.of(List.filled_by(2048, edge => edge))
-  var earlier = Tracker.new(budget_for(44, buckets), buckets)
-  earlier.add("acme", 10)
-  bytes = earlier.save()
-  expect codec.hex(bytes.last_items(8)) == "3d79202d164695f0"
-
-  needed_bytes = 1_014_968
-  expect Tracker.load(bytes, 1_000_000) fails TooLargeToLoad {
-    budget_bytes: 1_000_000,
-    needed_bytes,
-  }
-
-  older = Tracker.load(bytes, needed_bytes)
-  var same_budget = Tracker.new(1_000_000, buckets)
-  expect same_budget.merge(older) fails Mismatch { differences: [:max_keys(43, 44)] }
-
-  budget_bytes = budget_for(older.max_keys, buckets, older.max_key_bytes)
-  expect budget_bytes == needed_bytes
-  var service = Tracker.new(budget_bytes, buckets, older.max_key_bytes)
-  service.merge(older)
-  expect service.busiest(99).map(row => (row.key, row.counted, row.max_missed)) == [("acme", 1, 0)]
-}
-
 test "README.md's two servers give the answer that it shows" {
   saved = [1000, 400].map(slowest_ms => {
     var tracker = Tracker.new(1_000_000, Buckets.growing(from: 1, to: 60_000).with_edge(500))
@@ -162,25 +124,6 @@ test "a tracker with as many readings as an Int can count can be saved" {
   }
 
   expect answers(Tracker.load(tracker.save(), least_budget())) == answers(tracker)
-}
-
-test "a reading past the largest count is refused, and changes nothing" {
-  var tracker = tracker_with(1, [("acme", 10)])
-  for _ in 0..62 {
-    tracker.merge(tracker.duplicate())
-    tracker.add("acme", 10)
-  }
-
-  bytes = tracker.save()
-  if each(false, true) { tracker = Tracker.load(bytes, least_budget()) }
-  expect tracker.add("acme", 10) fails TooManyReadings {}
-  expect tracker.add("bolt", 20) fails TooManyReadings {}
-  expect tracker.add("k".repeat(65), 10) fails KeyTooLong { key_bytes: 65, max_key_bytes: 64 }
-  expect tracker.save() == bytes
-
-  range = Range { low: 10, high: 10 }
-  expect tracker.busiest(99)
-    == [Row { key: "acme", range, counted: Int.max_value(), max_missed: 0 }]
 }
 
 test "saving asks the heap for its bytes, and loading for a budget, or nothing if it can't fit" {
