@@ -1,6 +1,5 @@
 import sim
-import xxh
-import ./plain { true_percentile }
+import ./model { counts_of, span_for, span_of, tally_of, true_percentile, values_of }
 
 // Few counters, so that keys often share one.
 fn small_tracker(max_keys: Size, counters: Size = 3) -> Tracker {
@@ -464,26 +463,22 @@ fn readings_in(bursts: [Burst]) -> List<Reading> {
   bursts.flat_map(burst => burst.values.map(value => Reading { key: burst.name.name, value }))
 }
 
-fn values_of(readings: [Reading], key: Str) -> List<Int> {
-  readings.filter(reading => reading.key == key).map(reading => reading.value)
-}
-
 test "the histograms and the remainder count every reading once" (
   max_keys: Room,
   counters: Room,
   bursts: List<Burst>,
 ) {
-  var tracker = small_tracker(max_keys, counters), expected = [0; 5]
+  var tracker = small_tracker(max_keys, counters), values = List<Int>()
   for reading in readings_in(bursts) {
     tracker.add(reading.key, reading.value)
-    expected[[0, 10, 20, 30].count(edge => edge < reading.value)] += 1
+    values.push(reading.value)
 
-    for bucket, count in expected {
+    for bucket, count in counts_of(values, tracker.remainder.buckets.edges.value) {
       own = tracker.summaries.values().sum(summary => summary.histogram.counts[bucket])
       expect own + tracker.remainder.counts[bucket] == count
     }
 
-    expect tracker.count == expected.sum()
+    expect tracker.count == values.size
   }
 }
 
@@ -531,7 +526,7 @@ test "when no tally is shared, keys come and go as their exact counts say" (
       expect totals[gone] == fewest
       for value in try own.swap_remove(gone) { rest.push(Reading { key: gone, value }) }
       own[key] = [reading.value]
-      expect tracker.summaries[key].missed_within == span_for(key, rest, counters: 1000)
+      expect tracker.summaries[key].missed_within == span_for(key, rest, tallies: 1000)
     } else {
       rest.push(reading)
     }
@@ -546,8 +541,6 @@ test "when no tally is shared, keys come and go as their exact counts say" (
       == if rest.any(taken => taken.value > 20) { :possibly_over(most) } else { :not_over }
   }
 }
-
-fn span_of(values: [Int]) -> Range? { Range { low: try values.min(), high: try values.max() } }
 
 test "with shared tallies too, what isn't in a key's histogram ends at its tally's slowest" (
   max_keys: Room,
@@ -621,16 +614,6 @@ test "other keys' readings don't change a key's range while it keeps its histogr
       }
     }
   }
-}
-
-// This also pins the hash, which has to stay fixed.
-fn tally_of(key: Str, counters: Size) -> u64 { xxh.xxh64(key) % u64(counters) }
-
-// From the smallest of the remainder's readings to the slowest of those that share the key's tally.
-fn span_for(key: Str, remainder: [Reading], counters: Size) -> Range? {
-  sharing = remainder.filter(reading => tally_of(reading.key, counters) == tally_of(key, counters))
-  high = try sharing.map(reading => reading.value).max()
-  Range { low: try remainder.map(reading => reading.value).min(), high }
 }
 
 test "the same readings give the same answers" (max_keys: Room, bursts: List<Burst>) {

@@ -1,9 +1,8 @@
 import sim
-import ./model { Model }
-import ./plain { true_percentile }
+import ./model { Model, counts_of, true_percentile, values_of }
 import ./samples {
   Burst, Room, add_bursts, answers, with_a_missed_timeout, crowded_keys, full_tracker,
-  sample_buckets, tracker_of, tracker_with,
+  sample_buckets, sample_edges, tracker_of, tracker_with,
 }
 
 // Has the test run twice, once with each tracker taking in the other, which has to stay as it was.
@@ -275,28 +274,19 @@ test "merged trackers match a slow model that keeps every reading" (
     for key in crowded_keys {
       if model.own.get(key) is some(own) {
         summary = tracker.summaries[key]
-        expect summary.histogram.counts == counts_of(own.values)
+        expect summary.histogram.counts == counts_of(own.values, sample_edges)
         expect summary.max_missed == own.max_missed
-        expect summary.missed_within.map(range => (range.low, range.high)) == own.within
+        expect summary.missed_within == own.within
       } else {
         expect not tracker.summaries.has(key)
-        expect tracker.percentile(key, 99).map(range => (range.low, range.high)) == model.span(key)
+        expect tracker.percentile(key, 99) == model.span(key)
       }
     }
 
-    expect tracker.remainder.counts == counts_of(model.rest.map(taken => taken.1))
+    expect tracker.remainder.counts == counts_of(model.rest.map(taken => taken.value), sample_edges)
     expect tracker.over(50, limit: -1).others
       == if model.rest.is_empty() { :not_over } else { :possibly_over(model.highest_tally()) }
   })
-}
-
-fn counts_of(values: [Int]) -> List<Int> {
-  var counts = List.filled(6, 0)
-  for value in values {
-    counts[[10, 20, 30, 40, 500].count(edge => edge < value)] += 1
-  }
-
-  counts
 }
 
 test "however trackers are merged, no reading is lost, and no answer is false" (
@@ -306,13 +296,13 @@ test "however trackers are merged, no reading is lost, and no answer is false" (
   play(max_keys, rounds, checked => {
     Checked { tracker, readings, .. } = checked
     expect tracker.count == readings.size and tracker.summaries.size <= max_keys
-    for bucket, count in counts_of(readings.map(reading => reading.value)) {
+    for bucket, count in counts_of(readings.map(reading => reading.value), sample_edges) {
       own = tracker.summaries.values().sum(summary => summary.histogram.counts[bucket])
       expect own + tracker.remainder.counts[bucket] == count
     }
 
     for key in crowded_keys {
-      values = readings.filter(reading => reading.key == key).map(reading => reading.value)
+      values = values_of(readings, key)
       if tracker.summaries.get(key) is some(summary) {
         expect 0 <= values.size - summary.histogram.count <= summary.max_missed
         expect summary.max_missed * max_keys <= readings.size

@@ -2,7 +2,7 @@
 
 import sim
 import ./busykeys { Buckets, Over, Percentile, Range, Row, Tracker, budget_for }
-import ./plain { true_percentile }
+import ./model { true_percentile }
 import ./samples {
   Burst, Name, Room, Value, crowded_keys, sample_buckets, tracker_of, tracker_with,
 }

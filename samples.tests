@@ -3,7 +3,9 @@
 import xxh
 import ./busykeys { Buckets, Over, Percentile, Range, Row, Tracker, budget_for }
 
-pub fn sample_buckets() -> Buckets { Buckets.of([10, 20, 30, 40, 500]) }
+pub const sample_edges: List<Int> = [10, 20, 30, 40, 500]
+
+pub fn sample_buckets() -> Buckets { Buckets.of(sample_edges) }
 
 pub fn tracker_with(max_keys: Size, readings: [(Str, Int)]) -> Tracker {
   var tracker = Tracker.new(budget_for(max_keys, sample_buckets()), sample_buckets())

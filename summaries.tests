@@ -1,5 +1,5 @@
 import ./envelope
-import ./plain { true_percentile }
+import ./model { true_percentile }
 
 // Each value from 0 to 100 has its own bucket, so only missed readings widen a range.
 fn summary_of(values: [Int], max_missed: Int, within: Range?) -> Summary {
