@@ -1,3 +1,5 @@
+import ./samples { buckets_with }
+
 test "a budget gets as many keys as fit, and no more" (
   keys: u16,
   max_key_bytes: u8,
@@ -33,7 +35,7 @@ test "a described tracker needs the same budget as a real one, unless no budget 
 }
 
 fn room_with(edges: Size, max_key_bytes: Size, budget_bytes: Int) -> Size {
-  keys_for(budget_bytes, Buckets.of(List.filled_by(edges, edge => edge)), max_key_bytes)
+  keys_for(budget_bytes, buckets_with(edges), max_key_bytes)
 }
 
 test "budgets have exactly this much room, with small blocks and large" {

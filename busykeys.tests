@@ -1,17 +1,12 @@
 import sim
 import ./model { counts_of, span_for, span_of, tally_of, true_percentile, values_of }
-
-// Few counters, so that keys often share one.
-fn small_tracker(max_keys: Size, counters: Size = 3) -> Tracker {
-  Tracker.with_room(max_keys, counters, Buckets.of([0, 10, 20, 30]), max_key_bytes: 16)
-}
-
-fn Tracker.add_times(edit self, times: Int, key: Str, value: Int) {
-  for _ in 0..times { @add(key, value) }
+import ./samples {
+  Burst, Name, Room, Sharing, Value, add_bursts, add_times, crowded, drawn_edges, drawn_tracker,
+  empty_tracker, readings_in, sample_buckets, tracker_with, with_every_tally_in_use,
 }
 
 test "while there is room, a key gets a histogram at once and misses nothing" {
-  var tracker = small_tracker(2)
+  var tracker = empty_tracker(2)
   tracker.add("a", 5)
   tracker.add("", 15)
   expect tracker.summaries.keys() == ["a", ""]
@@ -20,47 +15,48 @@ test "while there is room, a key gets a histogram at once and misses nothing" {
 }
 
 test "a key is promoted when it overtakes the quietest, which goes to the remainder" {
-  var tracker = small_tracker(2)
-  tracker.add_times(9, "steady", 5)
-  tracker.add_times(3, "fading", 15)
-  tracker.add_times(3, "rising", 25)
+  var tracker = empty_tracker(2)
+  add_times(edit tracker, 9, "steady", 5)
+  add_times(edit tracker, 3, "fading", 15)
+  add_times(edit tracker, 3, "rising", 25)
   expect not tracker.summaries.has("rising")
-  expect tracker.remainder.counts == [0, 0, 0, 3, 0]
+  expect tracker.remainder.counts == [0, 0, 3, 0, 0, 0]
 
   tracker.add("rising", 35)
   expect tracker.summaries.keys() == ["steady", "rising"]
   expect tracker.summaries["rising"].max_missed == 3
-  expect tracker.summaries["rising"].histogram.counts == [0, 0, 0, 0, 1]
-  expect tracker.remainder.counts == [0, 0, 3, 3, 0]
+  expect tracker.summaries["rising"].histogram.counts == [0, 0, 0, 1, 0, 0]
+  expect tracker.remainder.counts == [0, 3, 3, 0, 0, 0]
 }
 
 test "a key that comes back has missed what its old histogram held" {
-  var tracker = small_tracker(1)
-  tracker.add_times(3, "a", 5)
-  tracker.add_times(6, "b", 15)
-  expect tracker.summaries.keys() == ["b"]
-  tracker.add_times(4, "a", 25)
-  expect tracker.summaries["a"].max_missed == 6 and tracker.summaries["a"].histogram.count == 1
+  var tracker = empty_tracker(1)
+  add_times(edit tracker, 3, "acme", 5)
+  add_times(edit tracker, 6, "bolt", 15)
+  expect tracker.summaries.keys() == ["bolt"]
+  add_times(edit tracker, 4, "acme", 25)
+  expect tracker.summaries["acme"].max_missed == 6
+    and tracker.summaries["acme"].histogram.count == 1
 }
 
 test "a tally's slowest has what the remainder took, directly or with a demoted histogram" {
-  var tracker = small_tracker(1, counters: 1000)
-  tracker.add("a", 25)
-  tracker.add("a", 5)
-  tracker.add("b", 17)
-  tracker.add("b", 12)
-  expect tracker.tallies.get("a").count == 0 and tracker.tallies.get("b").slowest == 17
+  var tracker = empty_tracker(1)
+  tracker.add("acme", 25)
+  tracker.add("acme", 5)
+  tracker.add("bolt", 17)
+  tracker.add("bolt", 12)
+  expect tracker.tallies.get("acme").count == 0 and tracker.tallies.get("bolt").slowest == 17
 
-  tracker.add("b", 35)
-  expect tracker.summaries.keys() == ["b"]
-  expect tracker.tallies.get("a").slowest == 25 and tracker.tallies.get("b").slowest == 17
+  tracker.add("bolt", 35)
+  expect tracker.summaries.keys() == ["bolt"]
+  expect tracker.tallies.get("acme").slowest == 25 and tracker.tallies.get("bolt").slowest == 17
 }
 
 test "readings from before a key's promotion still count toward its percentiles" {
-  var tracker = small_tracker(1)
-  tracker.add_times(10, "first", 5)
-  tracker.add_times(10, "late", 35)
-  tracker.add_times(90, "late", 8)
+  var tracker = empty_tracker(1)
+  add_times(edit tracker, 10, "first", 5)
+  add_times(edit tracker, 10, "late", 35)
+  add_times(edit tracker, 90, "late", 8)
 
   // Its histogram only saw 8, but a tenth of its readings were 35.
   expect tracker.summaries["late"].histogram.percentile(95) == Range { low: 8, high: 8 }
@@ -69,26 +65,19 @@ test "readings from before a key's promotion still count toward its percentiles"
 }
 
 test "a key without a histogram gets up to its tally's slowest, unless it's known to be unseen" {
-  var tracker = small_tracker(1, counters: 1000)
-  expect tracker.percentile("a", 50) is none
-  tracker.add_times(5, "a", 99)
-  tracker.add("b", 12)
-  tracker.add("c", 17)
-  expect tracker.percentile("b", 50) == Range { low: 12, high: 12 }
-  expect tracker.percentile("c", 50) == Range { low: 12, high: 17 }
+  var tracker = empty_tracker(1)
+  expect tracker.percentile("acme", 50) is none
+  add_times(edit tracker, 5, "acme", 99)
+  tracker.add("bolt", 12)
+  tracker.add("cora", 17)
+  expect tracker.percentile("bolt", 50) == Range { low: 12, high: 12 }
+  expect tracker.percentile("cora", 50) == Range { low: 12, high: 17 }
   expect tracker.percentile("unseen", 50) is none
 }
 
 // It has room for one key, and none of the keys that these tests give it share a tally.
-fn tracker_after(readings: [(Str, Int)]) -> Tracker {
-  buckets = Buckets.of([10, 20, 30, 40, 500])
-  var tracker = Tracker.new(budget_for(1, buckets), buckets)
-  for (key, value) in readings { tracker.add(key, value) }
-  tracker
-}
-
 fn after_a_timeout() -> Tracker {
-  tracker_after([("slow", 30_000), ("fast", 10), ("fast", 20), ("fast", 30)])
+  tracker_with(1, [("slow", 30_000), ("fast", 10), ("fast", 20), ("fast", 30)])
 }
 
 test "one key's timeout doesn't make a suspect of a key that's promoted later" {
@@ -107,53 +96,52 @@ test "a demoted key's timeout is in its own range, and not in a quiet key's" {
 
 test "a key that comes back is still suspected of the timeout in its old histogram" {
   var tracker = after_a_timeout()
-  tracker.add_times(3, "slow", 10)
+  add_times(edit tracker, 3, "slow", 10)
   slow = Row { key: "slow", range: Range { low: 10, high: 30_000 }, counted: 1, max_missed: 3 }
   expect tracker.busiest(99) == [slow] and tracker.over(99, 500).possibly == [slow]
 }
 
 test "a key is suspected of a timeout that it had before its promotion" {
-  tracker = tracker_after([("x", 10), ("late", 30_000), ("late", 20), ("late", 30)])
+  tracker = tracker_with(1, [("x", 10), ("late", 30_000), ("late", 20), ("late", 30)])
   late = Row { key: "late", range: Range { low: 30, high: 30_000 }, counted: 2, max_missed: 1 }
   expect tracker.busiest(99) == [late] and tracker.over(99, 500).possibly == [late]
 }
 
 test "a timeout in a shared tally counts against a key only if it came by the key's promotion" {
-  var before = small_tracker(1, counters: 1)
-  before.add("slow", 30_000)
-  before.add_times(3, "fast", 10)
-  expect before.percentile("fast", 99) == Range { low: 10, high: 30_000 }
+  [slow, fast, gone, ..] = Sharing.all_six.keys() else panic("there are six keys")
+  var before = tracker_with(1, [(slow, 30_000)])
+  add_times(edit before, 3, fast, 10)
+  expect before.percentile(fast, 99) == Range { low: 10, high: 30_000 }
 
-  var after = small_tracker(1, counters: 1)
-  after.add("gone", 10)
-  after.add_times(3, "fast", 10)
-  after.add("slow", 30_000)
-  expect after.percentile("fast", 99) == Range { low: 10, high: 10 }
-  expect after.percentile("slow", 99) == Range { low: 10, high: 30_000 }
+  var after = tracker_with(1, [(gone, 10)])
+  add_times(edit after, 3, fast, 10)
+  after.add(slow, 30_000)
+  expect after.percentile(fast, 99) == Range { low: 10, high: 10 }
+  expect after.percentile(slow, 99) == Range { low: 10, high: 30_000 }
 }
 
 test "the busiest key comes first, and ties are in key order" {
-  var tracker = small_tracker(3)
+  var tracker = empty_tracker(3)
   expect tracker.busiest(50) == []
   tracker.add("c", 1)
   tracker.add("a", 2)
-  tracker.add_times(2, "b", 3)
+  add_times(edit tracker, 2, "b", 3)
   expect tracker.busiest(50).map(row => row.key) == ["b", "a", "c"]
 }
 
 test "readings that a key may have missed count toward its place" {
-  var tracker = small_tracker(2)
-  tracker.add_times(5, "steady", 5)
-  tracker.add_times(3, "gone", 5)
-  tracker.add_times(6, "surging", 5)
+  var tracker = empty_tracker(2)
+  add_times(edit tracker, 5, "steady", 5)
+  add_times(edit tracker, 3, "gone", 5)
+  add_times(edit tracker, 6, "surging", 5)
   expect tracker.busiest(50).map(row => (row.key, row.counted, row.max_missed))
     == [("surging", 3, 3), ("steady", 5, 0)]
 }
 
 test "both lists of keys over a limit have the busiest first, and ties in key order" {
-  var tracker = small_tracker(4)
+  var tracker = empty_tracker(4)
   for (key, times) in [("d", 2), ("a", 1), ("c", 3), ("b", 2)] {
-    for value in [11, 15, 19] { tracker.add_times(times, key, value) }
+    for value in [11, 15, 19] { add_times(edit tracker, times, key, value) }
   }
 
   expect tracker.over(50, limit: 10).certainly.map(row => row.key) == ["c", "b", "d", "a"]
@@ -161,15 +149,15 @@ test "both lists of keys over a limit have the busiest first, and ties in key or
 }
 
 test "keys are sorted into certainly over, possibly over and the rest" {
-  var tracker = small_tracker(3)
-  tracker.add_times(50, "slow", 31)
-  tracker.add_times(50, "on the limit", 20)
-  tracker.add_times(4, "gone", 1)
+  var tracker = empty_tracker(3)
+  add_times(edit tracker, 50, "slow", 31)
+  add_times(edit tracker, 50, "on the limit", 20)
+  add_times(edit tracker, 4, "gone", 1)
   expect tracker.over(95, limit: 20).others == :not_over
 
   // Four slow readings arrive before its promotion.
-  tracker.add_times(4, "late", 25)
-  tracker.add_times(20, "late", 5)
+  add_times(edit tracker, 4, "late", 25)
+  add_times(edit tracker, 20, "late", 5)
   expect tracker.over(95, limit: 20) == Over {
     certainly: [
       Row { key: "slow", range: Range { low: 31, high: 31 }, counted: 50, max_missed: 0 },
@@ -179,23 +167,23 @@ test "keys are sorted into certainly over, possibly over and the rest" {
   }
 
   // With enough fast readings, those four can't reach its 95th percentile.
-  tracker.add_times(56, "late", 5)
+  add_times(edit tracker, 56, "late", 5)
   expect tracker.over(95, limit: 20).possibly == []
   expect tracker.over(95, limit: 25).others == :not_over
 }
 
 test "with one key left out, the number in `others` is exactly its readings" {
   most = each(1, 101, 5000)
-  var tracker = small_tracker(2)
-  tracker.add_times(3 * most, "large", 5)
-  tracker.add_times(2 * most, "medium", 5)
-  tracker.add_times(most, "small", 25)
+  var tracker = empty_tracker(2)
+  add_times(edit tracker, 3 * most, "large", 5)
+  add_times(edit tracker, 2 * most, "medium", 5)
+  add_times(edit tracker, most, "small", 25)
   expect tracker.over(99, limit: 20).others == :possibly_over(most)
 }
 
 test "keys are compared byte for byte" {
   keys = ["a", "A", "a ", " a", "a\u{0}", "\u{e9}", "e\u{301}", ""]
-  var tracker = small_tracker(keys.size)
+  var tracker = empty_tracker(keys.size)
   for at, key in keys { tracker.add(key, at) }
   for at, key in keys {
     expect tracker.percentile(key, 50) == Range { low: at, high: at }
@@ -204,9 +192,9 @@ test "keys are compared byte for byte" {
 
 test "the ends of Int can be counted, missed and used as limits" {
   (least, most) = (Int.min_value(), Int.max_value())
-  var tracker = small_tracker(1)
+  var tracker = empty_tracker(1)
   tracker.add("gone", least)
-  tracker.add_times(2, "late", most)
+  add_times(edit tracker, 2, "late", most)
   late = Row { key: "late", range: Range { low: least, high: most }, counted: 1, max_missed: 1 }
   expect tracker.over(50, least)
     == Over { certainly: [], possibly: [late], others: :possibly_over(1) }
@@ -214,7 +202,7 @@ test "the ends of Int can be counted, missed and used as limits" {
 }
 
 test "with no edges, only a key's lowest and highest ranks are exact" {
-  var tracker = Tracker.new(budget_for(1, Buckets.of([])), Buckets.of([]))
+  var tracker = empty_tracker(1, Buckets.of([]))
   for value in [5, -3, 9, 7] { tracker.add("acme", value) }
   expect tracker.percentile("acme", 0) == Range { low: -3, high: -3 }
   expect tracker.percentile("acme", 25) == Range { low: -3, high: -3 }
@@ -224,8 +212,8 @@ test "with no edges, only a key's lowest and highest ranks are exact" {
 }
 
 test "the percentile 99.9999 passes over one slow reading in a million, but not two" {
-  var tracker = tracker_after([])
-  tracker.add_times(999_999, "acme", 10)
+  var tracker = empty_tracker(1)
+  add_times(edit tracker, 999_999, "acme", 10)
   tracker.add("acme", 600)
   expect tracker.over(99.9999, 500) == Over { certainly: [], possibly: [], others: :not_over }
 
@@ -243,7 +231,7 @@ test "a key that's too long is refused, and changes nothing" {
 }
 
 test "a reading past the largest count is refused, and changes nothing" {
-  var tracker = tracker_after([("acme", 10)])
+  var tracker = tracker_with(1, [("acme", 10)])
   for _ in 0..62 {
     tracker.merge(tracker.duplicate())
     tracker.add("acme", 10)
@@ -251,7 +239,7 @@ test "a reading past the largest count is refused, and changes nothing" {
 
   bytes = tracker.save()
   if each(false, true) {
-    tracker = Tracker.load(bytes, budget_for(1, tracker.remainder.buckets))
+    tracker = Tracker.load(bytes, budget_for(1, sample_buckets()))
   }
 
   expect tracker.add("acme", 10) fails TooManyReadings {}
@@ -265,10 +253,9 @@ test "a reading past the largest count is refused, and changes nothing" {
 }
 
 test "a key that's too long has no range, even when every tally is in use" {
-  var tracker = small_tracker(1, counters: 1)
-  tracker.add("a", 5)
-  tracker.add("b", 7)
-  too_long = "k".repeat(17)
+  var tracker = with_every_tally_in_use()
+  expect tracker.tallies.counters.all(tally => tally.count > 0)
+  too_long = "k".repeat(65)
   expect tracker.add(too_long, 5000) fails KeyTooLong { .. }
   expect tracker.percentile(too_long, 99) is none
 }
@@ -308,9 +295,9 @@ test "each refusal says which number was too large or too small" {
 fn add_and_pass_on(edit tracker: Tracker, key: Str) { tracker.add(key, 1) }
 
 test "a caller can pass on a refused reading, and print it" {
-  var tracker = small_tracker(1), printed = ""
-  add_and_pass_on(edit tracker, "k".repeat(17)) catch e { printed = "{e}" }
-  expect printed == "a key has 17 bytes, but max_key_bytes is 16"
+  var tracker = empty_tracker(1), printed = ""
+  add_and_pass_on(edit tracker, "k".repeat(65)) catch e { printed = "{e}" }
+  expect printed == "a key has 65 bytes, but max_key_bytes is 64"
 }
 
 test "a new tracker has the caller's buckets, and as many keys as its budget pays for" {
@@ -358,7 +345,7 @@ test "a duplicate that fills up asks the heap for no more than its budget, or th
   var original = Tracker.new(budget_bytes, buckets, max_key_bytes)
   for key in keys.first_items(each(0, 1, 300, max_keys)) { original.add(key, 1) }
 
-  var second = small_tracker(1)
+  var second = empty_tracker(1)
   for_duplicate = sim.bytes_allocated(() => {
     second = original.duplicate()
     for key in keys { second.add(key, 1) }
@@ -375,13 +362,13 @@ test "a tracker stays within its budget while its keys are replaced again and ag
   max_keys = each(1, 2, 9, 33)
   max_key_bytes = each(4, 64, 20_000)
   budget_bytes = budget_for(max_keys, buckets, max_key_bytes)
-  var tracker = small_tracker(1)
+  var tracker = empty_tracker(1)
   var held =
     sim.bytes_allocated(() => { tracker = Tracker.new(budget_bytes, buckets, max_key_bytes) })
 
   // A test can't see memory being freed, so this takes it that a demoted key gives back what a key
   // takes alone. Anything else that a call asks for has to fit beside the full tracker.
-  var alone = Tracker.new(budget_for(1, buckets, max_key_bytes), buckets, max_key_bytes)
+  var alone = empty_tracker(1, buckets, max_key_bytes)
   key_cost = sim.bytes_allocated(() => alone.add("", 1))
   for id in 0..max_keys * 20 {
     key = id.zero_pad(max_key_bytes)
@@ -404,19 +391,21 @@ test "keys come and go alike in large blocks and small, and no block is made tha
   max_keys = each(1, 2, 64, 65, 66, 130)
   (edges, max_key_bytes) = each((4, 20_000), (300, 16))
   buckets = Buckets.of(List.filled_by(edges, edge => edge * 10))
-  var small = small_tracker(max_keys)
-  var large = Tracker.with_room(max_keys, 3, buckets, max_key_bytes)
+  var small = empty_tracker(max_keys)
+  var large = empty_tracker(max_keys, buckets, max_key_bytes)
   for id in 0..max_keys * 3 {
-    small.add("{id}", id % 30)
-    large.add("{id}", id % 30)
-    expect large.spares.size + large.summaries.size <= max_keys
+    while not small.summaries.has("{id}") {
+      small.add("{id}", id % 30)
+      large.add("{id}", id % 30)
+      expect large.spares.size + large.summaries.size <= max_keys
+    }
   }
 
   expect large.busiest(50) == small.busiest(50) and large.spares.is_empty()
 }
 
 test "a duplicate, a loaded and a merged tracker fill up with long keys as their original does" {
-  (buckets, max_key_bytes) = (Buckets.of([10, 20, 30, 40, 500]), 20_000)
+  (buckets, max_key_bytes) = (sample_buckets(), 20_000)
   budget_bytes = budget_for(100, buckets, max_key_bytes)
   var original = Tracker.new(budget_bytes, buckets, max_key_bytes)
   for id in 0..3 { original.add("k{id}", id) }
@@ -452,28 +441,17 @@ test "a full tracker stays within its budget while `over` finds that no key is s
   expect used <= budget_bytes
 }
 
-type Name = a | b | c | d | e | f
-type Value = Int where -5 <= it <= 35
-type Room = Int where 1 <= it <= 4
-
-// Some readings of one key in a row.
-type Burst { name: Name, values: List<Value> }
-
-fn readings_in(bursts: [Burst]) -> List<Reading> {
-  bursts.flat_map(burst => burst.values.map(value => Reading { key: burst.name.name, value }))
-}
-
 test "the histograms and the remainder count every reading once" (
   max_keys: Room,
-  counters: Room,
+  sharing: Sharing,
   bursts: List<Burst>,
 ) {
-  var tracker = small_tracker(max_keys, counters), values = List<Int>()
-  for reading in readings_in(bursts) {
+  var tracker = drawn_tracker(max_keys), values = List<Int>()
+  for reading in readings_in(bursts, sharing) {
     tracker.add(reading.key, reading.value)
     values.push(reading.value)
 
-    for bucket, count in counts_of(values, tracker.remainder.buckets.edges.value) {
+    for bucket, count in counts_of(values, drawn_edges) {
       own = tracker.summaries.values().sum(summary => summary.histogram.counts[bucket])
       expect own + tracker.remainder.counts[bucket] == count
     }
@@ -484,11 +462,11 @@ test "the histograms and the remainder count every reading once" (
 
 test "busy keys have histograms, and none missed more than is recorded" (
   max_keys: Room,
-  counters: Room,
+  sharing: Sharing,
   bursts: List<Burst>,
 ) {
-  var tracker = small_tracker(max_keys, counters), totals = Map<Text, Int>()
-  for reading in readings_in(bursts) {
+  var tracker = drawn_tracker(max_keys), totals = Map<Text, Int>()
+  for reading in readings_in(bursts, sharing) {
     tracker.add(reading.key, reading.value)
     totals.increment(reading.key)
 
@@ -508,11 +486,11 @@ test "when no tally is shared, keys come and go as their exact counts say" (
   max_keys: Room,
   bursts: List<Burst>,
 ) {
-  var tracker = small_tracker(max_keys, counters: 1000)
+  var tracker = drawn_tracker(max_keys)
 
   // The model has each key's total, the values in each histogram, and the remainder's readings.
   var totals = Map<Text, Int>(), own = Map<Text, List<Int>>(), rest = List<Reading>()
-  for reading in readings_in(bursts) {
+  for reading in readings_in(bursts, :unshared) {
     key = reading.key
     tracker.add(key, reading.value)
     totals.increment(key)
@@ -526,7 +504,7 @@ test "when no tally is shared, keys come and go as their exact counts say" (
       expect totals[gone] == fewest
       for value in try own.swap_remove(gone) { rest.push(Reading { key: gone, value }) }
       own[key] = [reading.value]
-      expect tracker.summaries[key].missed_within == span_for(key, rest, tallies: 1000)
+      expect tracker.summaries[key].missed_within == span_for(key, rest, max_keys)
     } else {
       rest.push(reading)
     }
@@ -544,28 +522,28 @@ test "when no tally is shared, keys come and go as their exact counts say" (
 
 test "with shared tallies too, what isn't in a key's histogram ends at its tally's slowest" (
   max_keys: Room,
-  counters: Room,
+  sharing: Sharing,
   bursts: List<Burst>,
 ) {
-  var tracker = small_tracker(max_keys, counters)
+  var tracker = drawn_tracker(max_keys)
 
   // The model follows the tracker in who has a histogram, and works out the spans for itself.
   var own = List<Reading>(), rest = List<Reading>(), at_promotion = Map<Text, Range?>()
-  for reading in readings_in(bursts) {
+  for reading in readings_in(bursts, sharing) {
     was_tracked = tracker.summaries.has(reading.key)
     tracker.add(reading.key, reading.value)
     own.push(reading)
     rest.append(own.filter(held => not tracker.summaries.has(held.key)))
     own.retain(held => tracker.summaries.has(held.key))
     if not was_tracked {
-      at_promotion[reading.key] = span_for(reading.key, rest, counters)
+      at_promotion[reading.key] = span_for(reading.key, rest, max_keys)
     }
 
-    for name in Name.all {
-      if tracker.summaries.get(name.name) is some(summary) {
-        expect summary.missed_within == at_promotion[name.name]
+    for key in sharing.keys() {
+      if tracker.summaries.get(key) is some(summary) {
+        expect summary.missed_within == at_promotion[key]
       } else {
-        expect tracker.percentile(name.name, 99) == span_for(name.name, rest, counters)
+        expect tracker.percentile(key, 99) == span_for(key, rest, max_keys)
       }
     }
   }
@@ -573,27 +551,26 @@ test "with shared tallies too, what isn't in a key's histogram ends at its tally
 
 test "making one reading slower never moves the top of the range of a key with another tally" (
   max_keys: Room,
-  counters: Room,
+  sharing: Sharing,
   earlier: List<Burst>,
   name: Name,
   value: Value,
   later: List<Burst>,
 ) {
-  var usual = small_tracker(max_keys, counters)
-  for reading in readings_in(earlier) { usual.add(reading.key, reading.value) }
-
+  key = sharing.key(name)
+  var usual = drawn_tracker(max_keys, earlier, sharing)
   var slower = usual.duplicate()
-  usual.add(name.name, value)
-  slower.add(name.name, each(Int(value) + 1, 30_000))
+  usual.add(key, value)
+  slower.add(key, each(Int(value) + 1, 30_000))
 
-  others = Name.all.filter(other => tally_of(other.name, counters) != tally_of(name.name, counters))
-  for reading in readings_in(later) {
+  others = sharing.keys().filter(other => tally_of(other, max_keys) != tally_of(key, max_keys))
+  for reading in readings_in(later, sharing) {
     usual.add(reading.key, reading.value)
     slower.add(reading.key, reading.value)
     for other in others {
       for percent in [0, 50, 99, 100] {
-        expect slower.percentile(other.name, Percentile(percent))?.high
-          == usual.percentile(other.name, Percentile(percent))?.high
+        expect slower.percentile(other, Percentile(percent))?.high
+          == usual.percentile(other, Percentile(percent))?.high
       }
     }
   }
@@ -601,11 +578,11 @@ test "making one reading slower never moves the top of the range of a key with a
 
 test "other keys' readings don't change a key's range while it keeps its histogram" (
   max_keys: Room,
-  counters: Room,
+  sharing: Sharing,
   bursts: List<Burst>,
 ) {
-  var tracker = small_tracker(max_keys, counters)
-  for reading in readings_in(bursts) {
+  var tracker = drawn_tracker(max_keys)
+  for reading in readings_in(bursts, sharing) {
     rows = tracker.busiest(99)
     tracker.add(reading.key, reading.value)
     for row in rows {
@@ -617,7 +594,7 @@ test "other keys' readings don't change a key's range while it keeps its histogr
 }
 
 test "the same readings give the same answers" (max_keys: Room, bursts: List<Burst>) {
-  var first = small_tracker(max_keys), second = small_tracker(max_keys)
+  var first = drawn_tracker(max_keys), second = drawn_tracker(max_keys)
   for reading in readings_in(bursts) {
     first.add(reading.key, reading.value)
     second.add(reading.key, reading.value)
@@ -630,15 +607,14 @@ test "a duplicate carries on as its original would, and leaves the original alon
   earlier: List<Burst>,
   later: List<Burst>,
 ) {
-  var original = small_tracker(max_keys)
-  for reading in readings_in(earlier) { original.add(reading.key, reading.value) }
+  var original = drawn_tracker(max_keys, earlier)
   rows_before = original.busiest(50)
 
   var second = original.duplicate()
-  for reading in readings_in(later) { second.add(reading.key, reading.value) }
+  add_bursts(edit second, later)
   expect original.busiest(50) == rows_before
 
-  for reading in readings_in(later) { original.add(reading.key, reading.value) }
+  add_bursts(edit original, later)
   expect second.busiest(50) == original.busiest(50) and second.over(90, 20) == original.over(90, 20)
 }
 
@@ -646,7 +622,7 @@ test "a query takes memory only for the rows that it returns" (bursts: List<Burs
   // Keys are long, so that one more copy of any key is more than the lists could account for.
   (key_bytes, list_bytes_per_row) = (10_000, 500)
   row_bytes = key_bytes + list_bytes_per_row
-  var tracker = Tracker.with_room(4, 3, Buckets.of([0, 10, 20, 30]), key_bytes)
+  var tracker = empty_tracker(4, Buckets.of(drawn_edges), key_bytes)
   keys = Map.of(Name.all, name => (name, name.name.repeat(key_bytes)))
   for burst in bursts {
     for value in burst.values { tracker.add(keys[burst.name], value) }
@@ -666,20 +642,20 @@ test "a query takes memory only for the rows that it returns" (bursts: List<Burs
 
 test "every key's true percentile is in its range" (
   max_keys: Room,
-  counters: Room,
+  sharing: Sharing,
   bursts: List<Burst>,
 ) {
-  var tracker = small_tracker(max_keys, counters), readings = List<Reading>()
+  var tracker = drawn_tracker(max_keys), readings = List<Reading>()
   for burst in bursts {
-    for reading in readings_in([burst]) {
+    for reading in readings_in([burst], sharing) {
       tracker.add(reading.key, reading.value)
       readings.push(reading)
     }
 
-    for name in Name.all {
+    for key in sharing.keys() {
       for per_mille in [0, 100, 500, 667, 900, 999, 1000] {
-        truth = true_percentile(values_of(readings, name.name), per_mille) else continue
-        range = try tracker.percentile(name.name, Percentile.units(per_mille * 1000))
+        truth = true_percentile(values_of(readings, key), per_mille) else continue
+        range = try tracker.percentile(key, Percentile.units(per_mille * 1000))
         expect range.low <= truth <= range.high
       }
     }
@@ -691,20 +667,19 @@ test "no key is accused wrongly, and no slow key is passed off as fine" (
   bursts: List<Burst>,
   limit: Value,
 ) {
-  var tracker = small_tracker(max_keys)
+  tracker = drawn_tracker(max_keys, bursts)
   readings = readings_in(bursts)
-  for reading in readings { tracker.add(reading.key, reading.value) }
 
   per_mille = each(0, 500, 900, 1000)
   over = tracker.over(Percentile.units(per_mille * 1000), limit)
-  for name in Name.all {
-    values = values_of(readings, name.name)
+  for key in crowded.keys() {
+    values = values_of(readings, key)
     is_over = true_percentile(values, per_mille) is some(truth) and truth > limit
-    listings = (over.certainly + over.possibly).count(row => row.key == name.name)
+    listings = (over.certainly + over.possibly).count(row => row.key == key)
     expect listings <= 1
-    expect is_over or not over.certainly.any(row => row.key == name.name)
+    expect is_over or not over.certainly.any(row => row.key == key)
     if is_over and listings == 0 {
-      expect not tracker.summaries.has(name.name)
+      expect not tracker.summaries.has(key)
       expect over.others is :possibly_over(most) and values.size <= most
     }
   }

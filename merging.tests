@@ -1,8 +1,8 @@
 import sim
 import ./model { Model, counts_of, true_percentile, values_of }
 import ./samples {
-  Burst, Room, add_bursts, answers, with_a_missed_timeout, crowded_keys, full_tracker,
-  sample_buckets, sample_edges, tracker_of, tracker_with,
+  Burst, Room, add_bursts, answers, crowded, drawn_edges, drawn_tracker, empty_tracker,
+  full_tracker, readings_in, sample_buckets, tracker_with, with_a_missed_timeout,
 }
 
 // Has the test run twice, once with each tracker taking in the other, which has to stay as it was.
@@ -73,7 +73,7 @@ test "a row is raised to the highest tally, which doesn't widen its range" {
 
 fn expect_mismatch(keys: Size, buckets: Buckets, max_key_bytes: Size, expected: [Difference]) {
   var tracker = with_a_missed_timeout()
-  var other = Tracker.new(budget_for(keys, buckets, max_key_bytes), buckets, max_key_bytes)
+  var other = empty_tracker(keys, buckets, max_key_bytes)
   if each(false, true) { other.add("bolt", 40) }
   before = answers(other)
 
@@ -102,9 +102,8 @@ test "trackers with the same room can be merged, though their budgets differ" {
 }
 
 test "trackers with the same edges can be merged, in whatever order those were given" {
-  (jumbled, rising) = (Buckets.of([20, 10, 20]), Buckets.of([10, 20]))
-  var first = Tracker.new(budget_for(2, jumbled), jumbled)
-  var second = Tracker.new(budget_for(2, rising), rising)
+  var first = empty_tracker(2, Buckets.of([20, 10, 20]))
+  var second = empty_tracker(2, Buckets.of([10, 20]))
   first.add("acme", 15)
   second.add("acme", 5)
   second.merge(first)
@@ -191,8 +190,8 @@ test "a merge gives the same answers whichever tracker takes in the other" (
   parts: (List<Burst>, List<Burst>, List<Burst>),
 ) {
   // One side has been merged before, so that its rows may have been raised.
-  var first = tracker_of(max_keys, parts.0), second = tracker_of(max_keys, parts.1)
-  second.merge(tracker_of(max_keys, parts.2))
+  var first = drawn_tracker(max_keys, parts.0), second = drawn_tracker(max_keys, parts.1)
+  second.merge(drawn_tracker(max_keys, parts.2))
 
   var other_way = second.duplicate()
   other_way.merge(first)
@@ -205,8 +204,8 @@ test "merging with an empty tracker changes no answer, then or later" (
   earlier: List<Burst>,
   later: List<Burst>,
 ) {
-  var alone = tracker_of(max_keys, earlier)
-  var merged = merged_either_way(alone.duplicate(), tracker_of(max_keys, []))
+  var alone = drawn_tracker(max_keys, earlier)
+  var merged = merged_either_way(alone.duplicate(), drawn_tracker(max_keys))
   expect answers(merged) == answers(alone)
 
   add_bursts(edit alone, later)
@@ -230,16 +229,14 @@ data Round { on_server: List<Burst>, takes_total: Bool, on_total: List<Burst> }
 type Checked { tracker: Tracker, model: Model, readings: List<Reading> = [] }
 
 fn Checked.new(max_keys: Size) -> Checked {
-  Checked { tracker: tracker_with(max_keys, []), model: Model { max_keys } }
+  Checked { tracker: drawn_tracker(max_keys), model: Model { max_keys } }
 }
 
 fn Checked.add(edit self, bursts: [Burst]) {
-  for burst in bursts {
-    for value in burst.values {
-      @tracker.add(burst.key(), value)
-      @model.add(burst.key(), value, keys_after: @tracker.summaries.keys())
-      @readings.push(Reading { key: burst.key(), value })
-    }
+  for reading in readings_in(bursts) {
+    @tracker.add(reading.key, reading.value)
+    @model.add(reading.key, reading.value, keys_after: @tracker.summaries.keys())
+    @readings.push(reading)
   }
 }
 
@@ -271,10 +268,10 @@ test "merged trackers match a slow model that keeps every reading" (
 ) {
   play(max_keys, rounds, checked => {
     Checked { tracker, model, .. } = checked
-    for key in crowded_keys {
+    for key in crowded.keys() {
       if model.own.get(key) is some(own) {
         summary = tracker.summaries[key]
-        expect summary.histogram.counts == counts_of(own.values, sample_edges)
+        expect summary.histogram.counts == counts_of(own.values, drawn_edges)
         expect summary.max_missed == own.max_missed
         expect summary.missed_within == own.within
       } else {
@@ -283,8 +280,8 @@ test "merged trackers match a slow model that keeps every reading" (
       }
     }
 
-    expect tracker.remainder.counts == counts_of(model.rest.map(taken => taken.value), sample_edges)
-    expect tracker.over(50, limit: -1).others
+    expect tracker.remainder.counts == counts_of(model.rest.map(taken => taken.value), drawn_edges)
+    expect tracker.over(50, limit: Int.min_value()).others
       == if model.rest.is_empty() { :not_over } else { :possibly_over(model.highest_tally()) }
   })
 }
@@ -296,18 +293,18 @@ test "however trackers are merged, no reading is lost, and no answer is false" (
   play(max_keys, rounds, checked => {
     Checked { tracker, readings, .. } = checked
     expect tracker.count == readings.size and tracker.summaries.size <= max_keys
-    for bucket, count in counts_of(readings.map(reading => reading.value), sample_edges) {
+    for bucket, count in counts_of(readings.map(reading => reading.value), drawn_edges) {
       own = tracker.summaries.values().sum(summary => summary.histogram.counts[bucket])
       expect own + tracker.remainder.counts[bucket] == count
     }
 
-    for key in crowded_keys {
+    for key in crowded.keys() {
       values = values_of(readings, key)
       if tracker.summaries.get(key) is some(summary) {
         expect 0 <= values.size - summary.histogram.count <= summary.max_missed
         expect summary.max_missed * max_keys <= readings.size
       } else if not values.is_empty() {
-        expect tracker.over(50, limit: -1).others is :possibly_over(most)
+        expect tracker.over(50, limit: Int.min_value()).others is :possibly_over(most)
           and values.size <= most
           and most * max_keys <= readings.size
       }
@@ -327,15 +324,15 @@ test "a slower reading in one tracker never moves the merged top of a key with a
   second: List<Burst>,
   later: List<Burst>,
 ) {
-  var usual = tracker_of(max_keys, first), slower = tracker_of(max_keys, first)
-  usual.add(crowded_keys[0], 5)
-  slower.add(crowded_keys[0], 30_000)
-  usual.merge(tracker_of(max_keys, second))
-  slower.merge(tracker_of(max_keys, second))
+  var usual = drawn_tracker(max_keys, first), slower = drawn_tracker(max_keys, first)
+  usual.add(crowded.key(:a), 5)
+  slower.add(crowded.key(:a), 30_000)
+  usual.merge(drawn_tracker(max_keys, second))
+  slower.merge(drawn_tracker(max_keys, second))
   add_bursts(edit usual, later)
   add_bursts(edit slower, later)
 
-  for key in crowded_keys[3..] {
+  for key in crowded.keys()[3..] {
     for percent in [0, 50, 99, 100] {
       expect slower.percentile(key, Percentile(percent))?.high
         == usual.percentile(key, Percentile(percent))?.high

@@ -26,12 +26,12 @@ pub fn counts_of(values: [Int], edges: [Int]) -> List<Int> {
 
 pub fn span_of(values: [Int]) -> Range? { Range { low: try values.min(), high: try values.max() } }
 
-// Which of `tallies` tallies a key has. This also pins the hash, which has to stay fixed.
-pub fn tally_of(key: Str, tallies: Size) -> u64 { xxh.xxh64(key) % u64(tallies) }
+// Which tally a key has. This also pins the hash, which has to stay fixed.
+pub fn tally_of(key: Str, max_keys: Int) -> u64 { xxh.xxh64(key) % u64(32 * max_keys) }
 
 // From the smallest of the remainder's readings to the slowest of those that share the key's tally.
-pub fn span_for(key: Str, remainder: [Reading], tallies: Size) -> Range? {
-  sharing = remainder.filter(reading => tally_of(reading.key, tallies) == tally_of(key, tallies))
+pub fn span_for(key: Str, remainder: [Reading], max_keys: Int) -> Range? {
+  sharing = remainder.filter(reading => tally_of(reading.key, max_keys) == tally_of(key, max_keys))
   high = try sharing.map(reading => reading.value).max()
   Range { low: try remainder.map(reading => reading.value).min(), high }
 }
@@ -49,13 +49,13 @@ pub data Model {
   tallies: Map<u64, Int> = Map(),
 }
 
-fn Model.slot(self, key: Str) -> u64 { tally_of(key, 32 * @max_keys) }
+fn Model.slot(self, key: Str) -> u64 { tally_of(key, @max_keys) }
 
 fn Model.tally(self, key: Str) -> Int { @tallies.get(@slot(key)) else 0 }
 
 pub fn Model.highest_tally(self) -> Int { @tallies.values().max() else 0 }
 
-pub fn Model.span(self, key: Str) -> Range? { span_for(key, @rest, 32 * @max_keys) }
+pub fn Model.span(self, key: Str) -> Range? { span_for(key, @rest, @max_keys) }
 
 // A tracker may choose among the keys that tie for the fewest, so `keys_after` says which it kept.
 pub fn Model.add(edit self, key: Str, value: Int, keys_after: [Text]) {

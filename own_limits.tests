@@ -2,9 +2,10 @@
 
 import sim
 import ./busykeys { Buckets, Over, Percentile, Range, Row, Tracker, budget_for }
-import ./model { true_percentile }
+import ./model { true_percentile, values_of }
 import ./samples {
-  Burst, Name, Room, Value, crowded_keys, sample_buckets, tracker_of, tracker_with,
+  Burst, Name, Room, Value, crowded, drawn_tracker, readings_in, sample_buckets, tracker_with,
+  with_every_tally_in_use,
 }
 
 fn ask(tracker: Tracker, own_limits: List<(Text, Int)>, percentile: Percentile = 99) -> Over {
@@ -80,7 +81,7 @@ test "a key without a histogram that may be over its own limit is owned up to in
 }
 
 test "a key that's too long is never suspected, even when every tally is in use" {
-  tracker = tracker_with(1, List.filled_by(1000, id => "{id}").map(key => (key[..], 40)))
+  tracker = with_every_tally_in_use()
   expect_listed(ask(tracker, [("k".repeat(65), 0)]))
   expect ask(tracker, [("k".repeat(64), 0)]).others is :possibly_over(_)
 }
@@ -115,7 +116,7 @@ test "README.md's customers with their own limits give the answer that it shows"
 }
 
 fn by_key(limits: [(Name, Value)]) -> Map<Text, Int> {
-  Map.of(limits, ((name, limit)) => (crowded_keys[Int(name)], Int(limit)))
+  Map.of(limits, ((name, limit)) => (crowded.key(name), Int(limit)))
 }
 
 test "the lists are those of asking once for each limit, and sorting them out by hand" (
@@ -124,7 +125,7 @@ test "the lists are those of asking once for each limit, and sorting them out by
   usual: Value,
   limits: List<(Name, Value)>,
 ) {
-  (tracker, own_limits) = (tracker_of(max_keys, bursts), by_key(limits))
+  (tracker, own_limits) = (drawn_tracker(max_keys, bursts), by_key(limits))
   percentile = Percentile(each(0, 50, 99))
   var certainly = List<Row>(), possibly = List<Row>()
   for row in tracker.busiest(percentile) {
@@ -143,7 +144,7 @@ test "own limits that equal the usual one change no answer" (
   usual: Value,
   names: List<Name>,
 ) {
-  tracker = tracker_of(max_keys, bursts)
+  tracker = drawn_tracker(max_keys, bursts)
   expect tracker.over(90, usual, by_key(names.map(name => (name, usual))))
     == tracker.over(90, usual)
 }
@@ -153,16 +154,15 @@ test "no key is wrongly said to be over its own limit, or passed off as within i
   parts: (List<Burst>, List<Burst>),
   limits: List<(Name, Value)>,
 ) {
-  var tracker = tracker_of(max_keys, parts.0)
-  tracker.merge(tracker_of(max_keys, parts.1))
+  var tracker = drawn_tracker(max_keys, parts.0)
+  tracker.merge(drawn_tracker(max_keys, parts.1))
   own_limits = by_key(limits)
 
   // No reading is over 50, so with that as the usual limit only own limits can raise a doubt.
   (usual, per_mille) = (each(25, 50), each(0, 500, 1000))
   over = tracker.over(Percentile.units(per_mille * 1000), usual, own_limits)
-  for key in crowded_keys {
-    bursts = (parts.0 + parts.1).filter(burst => burst.key() == key)
-    values = bursts.flat_map(burst => burst.values.map(value => Int(value)))
+  for key in crowded.keys() {
+    values = values_of(readings_in(parts.0 + parts.1), key)
     is_over =
       true_percentile(values, per_mille) is some(truth) and truth > (own_limits.get(key) else usual)
     expect is_over or not over.certainly.any(row => row.key == key)

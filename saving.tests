@@ -1,8 +1,8 @@
 import codec
 import sim
 import ./samples {
-  Burst, Room, add_bursts, answers, with_a_missed_timeout, full_tracker, sample_buckets, tracker_of,
-  tracker_with,
+  Burst, Room, add_bursts, answers, drawn_edges, drawn_tracker, full_tracker, sample_buckets,
+  tracker_with, with_a_missed_timeout,
 }
 
 fn least_budget() -> Int { budget_for(1, sample_buckets()) }
@@ -79,8 +79,8 @@ test "a tracker that has been through bytes is the same in every later reading a
   max_keys: Room,
   rounds: List<(List<Burst>, List<Burst>)>,
 ) {
-  budget_bytes = budget_for(max_keys, sample_buckets())
-  var kept = tracker_of(max_keys, []), sent = tracker_of(max_keys, [])
+  budget_bytes = budget_for(max_keys, Buckets.of(drawn_edges))
+  var kept = drawn_tracker(max_keys), sent = drawn_tracker(max_keys)
   for (added, merged) in rounds {
     sent = Tracker.load(sent.save(), budget_bytes)
     expect answers(sent) == answers(kept)
@@ -88,7 +88,7 @@ test "a tracker that has been through bytes is the same in every later reading a
     add_bursts(edit sent, added)
     expect answers(sent) == answers(kept) and sent.save() == kept.save()
 
-    other = tracker_of(max_keys, merged)
+    other = drawn_tracker(max_keys, merged)
     kept.merge(other)
     sent.merge(Tracker.load(other.save(), budget_bytes))
   }
@@ -243,7 +243,7 @@ test "no run of forged numbers makes loading or a query panic" (
   bursts: List<Burst>,
   changes: List<(u16, u8)>,
 ) {
-  var numbers = numbers_in(tracker_of(max_keys, bursts).save())
+  var numbers = numbers_in(drawn_tracker(max_keys, bursts).save())
   for (at, choice) in changes {
     was = copy numbers
     numbers[Int(at) % numbers.size] = awkward[Int(choice) % awkward.size]

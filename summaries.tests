@@ -49,13 +49,14 @@ test "a summary reads back as it was written" {
   expect found.max_missed == 4 and found.missed_within == written.missed_within
 }
 
-type Value = Int where 0 <= it <= 100
+// A value that has a bucket to itself.
+type ExactValue = Int where 0 <= it <= 100
 type PerMille = Int where 0 <= it <= 1000
 
 test "the range ends at the lowest and highest percentile that missed readings could give" (
-  first: Value,
-  rest: List<Value>,
-  ends: (Value, Value),
+  first: ExactValue,
+  rest: List<ExactValue>,
+  ends: (ExactValue, ExactValue),
   per_mille: PerMille,
 ) {
   values: List<Int> = [Int(first)] + rest.map(value => Int(value))

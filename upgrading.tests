@@ -4,7 +4,7 @@
 import codec
 import ./budget { keys_for }
 import ./busykeys { Buckets, Mismatch, TooLargeToLoad, Tracker, budget_for }
-import ./samples { answers }
+import ./samples { answers, buckets_with, empty_tracker }
 
 // The price lists of earlier releases, oldest first. The first only paid for a block to be rounded
 // up. The second also paid for the loose packing of blocks of 4 to 16 KB. Today's, in budget.stet,
@@ -35,8 +35,6 @@ fn Prices.keys_for(self, budget_bytes: Int, edges: Size, max_key_bytes: Size) ->
   (fixed, per_key) = @costs(edges, max_key_bytes)
   (budget_bytes - fixed) / per_key
 }
-
-fn buckets_with(edges: Size) -> Buckets { Buckets.of(List.filled_by(edges, edge => edge)) }
 
 test "up to 16 KB, only blocks over 4 KB cost keys since the first prices, and at most 6%" {
   edges = each(0, 98, 511, 512, 1032, 1535, 1536, 1637, 2047)
@@ -95,7 +93,7 @@ test "a tracker that was saved when its budget held more keys says what it needs
 test "a tracker that's made as README.md says takes in an older one" {
   // At the second prices, 1,000,000 bytes had room for 44 keys, and saved with this checksum.
   buckets = buckets_with(edges: 2048)
-  var earlier = Tracker.new(budget_for(44, buckets), buckets)
+  var earlier = empty_tracker(44, buckets)
   earlier.add("acme", 10)
   bytes = earlier.save()
   expect codec.hex(bytes.last_items(8)) == "3d79202d164695f0"
