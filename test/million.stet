@@ -4,6 +4,7 @@
 import busykeys { Buckets, Percentile, Tracker }
 import random
 import ../measure/peak { peak_bytes }
+import ./checking { ensure, true_percentile }
 
 const customers = 1_000_000
 const readings = 10_000_000
@@ -24,10 +25,6 @@ fn replay<E>(visit: fn(Size, Int) fails E) fails E {
 
 // Every key is as long as the default allows, which takes the most memory.
 fn key_of(id: Size) -> Text { id.zero_pad(64) }
-
-fn ensure(is_true: Bool, what: Str) {
-  if not is_true { panic("not true: {what}") }
-}
 
 fn main() {
   before = peak_bytes()
@@ -56,12 +53,12 @@ fn main() {
     )
 
     for percent in [1, 50, 99, 100] {
-      truth = values[(values.size * percent).ceil_div(100) - 1]
+      truth = true_percentile(values, percent)
       range = tracker.percentile(key, Percentile(percent))
       ensure(range is some(found) and found.low <= truth <= found.high, "{key} is in its range")
     }
 
-    is_over = values[(values.size * 99).ceil_div(100) - 1] > limit
+    is_over = true_percentile(values, 99) > limit
     is_admitted = certainly.has(key)
       or possibly.has(key)
       or (over.others is :possibly_over(most)

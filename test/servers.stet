@@ -1,31 +1,17 @@
 // Saves, loads and merges trackers with README.md's buckets at their real size.
 
-import busykeys { Buckets, Tracker }
+import busykeys { Tracker }
+import ./checking { ensure, true_percentile }
+import ./traffic { Request, figures, limit, new_tracker, ordinary_traffic, requests }
 
-const limit = 500
-
-fn new_tracker(budget_bytes: Int) -> Tracker {
-  Tracker.new(budget_bytes, Buckets.growing(from: 1, to: 60_000).with_edge(limit))
-}
-
-fn ensure(is_true: Bool, what: Str) {
-  if not is_true { panic("not true: {what}") }
-}
-
-// Seven servers share the readings, and are then saved, loaded and merged. `server_for` is given a
-// reading's number and its customer's. `expected` is how many keys are certainly over, how many
-// possibly, and the number for other keys.
-fn check_seven_servers(server_for: fn(Int, Int) -> Int, expected: (Int, Int, Int)) {
+// Seven servers share the requests, and are then saved, loaded and merged.
+fn check_seven_servers(server_for: fn(Request) -> Int, expected_figures: (Int, Int, Int)) {
   var servers = List.filled_by(7, _ => new_tracker(1_000_000))
-  var values_by_key = Map<Text, List<Int>>(), x = 1
-  for n in 1..=2_000_000 {
-    x = x * 48_271 % 2_147_483_647
-    id = x % (1 << (1 + n % 20))
-    usual = (20 + n % 101) * if id % 50 == 7 { 10 } else { 1 }
-    value = if n % 2003 == 0 { 30_000 } else { usual }
-    servers[server_for(n, id)].add("c{id}", value)
-    values_by_key.get_or_insert("c{id}", []).push(value)
-  }
+  var values_by_key = Map<Text, List<Int>>()
+  ordinary_traffic(request => {
+    servers[server_for(request)].add(request.key, request.ms)
+    values_by_key.get_or_insert(request.key, []).push(request.ms)
+  })
 
   saved = servers.map(server => server.save())
   Console.print("seven servers saved to {saved.map(bytes => bytes.size)} bytes")
@@ -34,22 +20,20 @@ fn check_seven_servers(server_for: fn(Int, Int) -> Int, expected: (Int, Int, Int
   var service = Tracker.load(saved[0], 1_000_000)
   for bytes in saved[1..] { service.merge(Tracker.load(bytes, 1_000_000)) }
   rows = service.busiest(99)
-  ensure(service.count == 2_000_000, "it has every reading")
-  ensure(rows.sum(row => row.counted) + service.remainder.count == 2_000_000, "each counts once")
+  ensure(service.count == requests, "it has every reading")
+  ensure(rows.sum(row => row.counted) + service.remainder.count == requests, "each counts once")
   ensure(rows.size == service.max_keys, "it's full")
 
   for key, values in values_by_key {
-    truth = values.sorted()[(values.size * 99).ceil_div(100) - 1]
+    truth = true_percentile(values.sorted(), 99)
     range = service.percentile(key, 99)
     ensure(range is some(found) and found.low <= truth <= found.high, "{key} is in its range")
   }
 
   ensure(rows.all(row => service.percentile(row.key, 99) == row.range), "rows have those ranges")
 
-  over = service.over(99, limit)
-  :possibly_over(most) = over.others else panic("other keys are not over")
-  found = (over.certainly.size, over.possibly.size, most)
-  ensure(found == expected, "{found} is {expected}")
+  found = figures(service.over(99, limit))
+  ensure(found == expected_figures, "{found} is {expected_figures}")
 }
 
 // Two full trackers with no key in common merge quickly, and the first keys in order stay.
@@ -76,7 +60,7 @@ fn check_two_large_trackers() {
 }
 
 fn main() {
-  check_seven_servers((n, _) => n % 7, expected: (11, 60, 360))
-  check_seven_servers((_, id) => id % 7, expected: (12, 104, 383))
+  check_seven_servers(request => request.number % 7, expected_figures: (11, 60, 360))
+  check_seven_servers(request => request.customer % 7, expected_figures: (12, 104, 383))
   check_two_large_trackers()
 }

@@ -1,18 +1,8 @@
 // Sends long streams with a few timeouts through trackers with README.md's buckets, and checks that
 // the list of keys that are possibly over stays short enough to act on.
 
-import busykeys { Buckets, Over, Tracker }
-
-const limit = 500
-const timeout = 30_000
-
-fn new_tracker(budget_bytes: Int) -> Tracker {
-  Tracker.new(budget_bytes, Buckets.growing(from: 1, to: 60_000).with_edge(limit))
-}
-
-fn ensure(is_true: Bool, what: Str) {
-  if not is_true { panic("not true: {what}") }
-}
+import ./checking { ensure, true_percentile }
+import ./traffic { figures, limit, new_tracker, ordinary_traffic, requests, timeout }
 
 // Five thousand keys are equally busy, and one reading in a million is a timeout.
 fn check_one_timeout() {
@@ -28,22 +18,11 @@ fn check_one_timeout() {
   ensure(over.others is :possibly_over(_), "other keys may be over")
 }
 
-// A few keys are busy and most are quiet. One key in 50 is slow, and any key may have a timeout.
-fn ordinary_traffic<E>(visit: fn(Str, Int) fails E) fails E {
-  var x = 1
-  for n in 1..=2_000_000 {
-    x = x * 48_271 % 2_147_483_647
-    id = x % (1 << (1 + n % 20))
-    usual = (20 + n % 101) * if id % 50 == 7 { 10 } else { 1 }
-    visit("c{id}", if n % 2003 == 0 { timeout } else { usual })
-  }
-}
-
 fn check_ordinary_traffic(budget_bytes: Int, max_possibly: Size) {
   var tracker = new_tracker(budget_bytes), values_by_key = Map<Text, List<Int>>()
-  ordinary_traffic((key, value) => {
-    tracker.add(key, value)
-    values_by_key.get_or_insert(key, []).push(value)
+  ordinary_traffic(request => {
+    tracker.add(request.key, request.ms)
+    values_by_key.get_or_insert(request.key, []).push(request.ms)
   })
 
   possibly = tracker.over(99, limit).possibly.size
@@ -53,22 +32,16 @@ fn check_ordinary_traffic(budget_bytes: Int, max_possibly: Size) {
   rows = tracker.busiest(99)
   ensure(rows.size == tracker.max_keys, "the tracker is full")
   for row in rows {
-    values = values_by_key[row.key].sorted()
-    truth = values[(values.size * 99).ceil_div(100) - 1]
+    truth = true_percentile(values_by_key[row.key].sorted(), 99)
     ensure(row.range.low <= truth <= row.range.high, "{row.key} is in its range")
   }
-}
-
-fn figures(over: Over) -> (Int, Int, Int) {
-  :possibly_over(most) = over.others else panic("other keys are not over")
-  (over.certainly.size, over.possibly.size, most)
 }
 
 // The slow keys are all given a higher limit.
 fn check_own_limits() {
   var tracker = new_tracker(1_000_000)
   ensure(tracker.max_keys == 506, "there's room for 506 keys")
-  ordinary_traffic((key, value) => tracker.add(key, value))
+  ordinary_traffic(request => tracker.add(request.key, request.ms))
   ensure(figures(tracker.over(99, limit)) == (11, 32, 365), "one limit gives 11, 32 and 365")
 
   var own_limits = Map<Text, Int>()
@@ -85,10 +58,9 @@ fn check_own_limits() {
 
 // The readings are cut in order into equal parts, whose trackers are merged one by one.
 fn check_doubt_from_merging(parts: Int, possibly: Size) {
-  var trackers = List.filled_by(parts, _ => new_tracker(1_000_000)), n = 0
-  ordinary_traffic((key, value) => {
-    trackers[n * parts / 2_000_000].add(key, value)
-    n += 1
+  var trackers = List.filled_by(parts, _ => new_tracker(1_000_000))
+  ordinary_traffic(request => {
+    trackers[(request.number - 1) * parts / requests].add(request.key, request.ms)
   })
 
   var total = new_tracker(1_000_000)
