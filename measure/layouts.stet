@@ -1,10 +1,9 @@
-// Measures the peak memory of trackers of many layouts, while their keys are replaced. A process
-// has only one peak, so test/memory.sh runs this once for each layout.
+// Measures the peak memory of trackers of many layouts, while their keys are replaced.
 
 import busykeys { Buckets, Tracker, budget_for }
-import ./peak { peak_bytes }
+import ./peak { fits, peak_bytes }
 
-data Layout {
+pub data Layout {
   max_keys: Size,
   edges: Size,
   max_key_bytes: Size,
@@ -40,9 +39,9 @@ fn many_small(max_keys: Size, bytes: Size) -> Layout {
   Layout { max_keys, edges, max_key_bytes: bytes, rounds: 3, trackers: 30_000_000 / budget_bytes }
 }
 
-fn buckets_with(edges: Size) -> Buckets { Buckets.of(List.filled_by(edges, edge => edge)) }
+pub fn buckets_with(edges: Size) -> Buckets { Buckets.of(List.filled_by(edges, edge => edge)) }
 
-fn all_layouts() -> List<Layout> {
+pub fn all() -> List<Layout> {
   var layouts = Large.all.map(large => Layout {
     max_keys: large.max_keys,
     edges: large.edges,
@@ -86,7 +85,7 @@ fn churn(edit tracker: Tracker, layout: Layout, edit key: Text, padding: Str, fi
   }
 }
 
-fn is_within_budget(layout: Layout) -> Bool {
+pub fn fits_when_new(layout: Layout) -> Bool {
   // The caller's own memory is all taken before the measuring starts. The padding is larger than it
   // has to be, since a process starts with its parent's peak, which would hide some of the growth.
   edges = List.filled_by(layout.edges, edge => edge)
@@ -100,13 +99,10 @@ fn is_within_budget(layout: Layout) -> Bool {
 
   buckets = trackers[0].remainder.buckets
   budget_bytes = budget_for(layout.max_keys, buckets, layout.max_key_bytes)
-  Console.print("{used * 100 / budget_bytes}% of {budget_bytes} bytes: {layout}")
 
   // Using the edges here keeps them from being freed early, and lending the tracker their memory.
   if buckets.edges.value != edges { panic("the tracker has other edges") }
-
-  // A very low figure would mean that the budget is wasted, or that this measured nothing.
-  budget_bytes / 3 < used <= budget_bytes
+  fits(used, budget_bytes, "{layout}")
 }
 
 fn new_tracker(layout: Layout, edges: [Int]) -> Tracker {
@@ -121,7 +117,7 @@ fn new_tracker(layout: Layout, edges: [Int]) -> Tracker {
 // Each tracker is loaded from bytes, takes in others that each have their own keys and their own
 // copy of the edges, and then has its keys replaced. Beside the trackers, the process may hold the
 // one that's being taken in, and one more budget.
-fn is_within_budget_when_merged(layout: Layout) -> Bool {
+pub fn fits_when_merged(layout: Layout) -> Bool {
   edges = List.filled_by(layout.edges, edge => edge)
   padding = "x".repeat(layout.max_key_bytes + 4_000_000)
   var key = "k".repeat(layout.max_key_bytes)
@@ -147,33 +143,11 @@ fn is_within_budget_when_merged(layout: Layout) -> Bool {
   }
 
   merged = (peak_bytes() - before) / (trackers.size + 2)
-  Console.print(
-    "{loaded * 100 / budget_bytes}% loaded and {merged * 100 / budget_bytes}% merged: {layout}"
-  )
-
   if original.remainder.buckets.edges.value != edges or bytes.is_empty() {
     panic("they've changed")
   }
 
-  max(loaded, merged) <= budget_bytes and merged > budget_bytes / 3
-}
-
-// Measures the layout at a position, with `new` or `merged` trackers. With no arguments, it prints
-// how many layouts there are.
-pub fn run() -> u8 {
-  layouts = all_layouts()
-  [kind, argument] = Env.args() else {
-    Console.print("{layouts.size}")
-    return 0
-  }
-
-  at = argument.to_int() else panic("the argument is a layout's position")
-  layout = layouts[at]
-  fits = if kind == "merged" {
-    is_within_budget_when_merged(layout)
-  } else {
-    is_within_budget(layout)
-  }
-
-  if fits { 0 } else { 1 }
+  // Pages that nothing has written yet take no memory, so `loaded` may be as low as it likes.
+  fits(merged, budget_bytes, "{layout}, merged after {loaded} bytes to load")
+    and loaded <= budget_bytes
 }

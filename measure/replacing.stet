@@ -2,9 +2,11 @@
 
 import busykeys { Buckets, Tracker }
 import random
-import ./peak { peak_bytes }
+import ./layouts { buckets_with }
+import ./peak { fits, peak_bytes }
 
 // A process gets memory in large steps, so its peak may pass its trackers' budgets by this much.
+// No other measurement gets it.
 const allowance_bytes = 2_097_152
 
 // The ways to use trackers, with how many budgets each may take at once.
@@ -17,7 +19,7 @@ table Use       | budgets: Int {
 // The ways to make a key. Each leaves different gaps in the process's memory.
 type Making = padded | joined | any_length
 
-data Trial {
+pub data Trial {
   use: Use,
   edges: Size,
   max_key_bytes: Size,
@@ -28,7 +30,7 @@ data Trial {
 }
 
 // Long runs with blocks over 16 KB, which outgrow their budgets if those blocks leave gaps.
-const cases: List<Trial> = [
+pub const long_trials: List<Trial> = [
   Trial {
     use: :one_at_a_time,
     edges: 1792,
@@ -54,7 +56,7 @@ const cases: List<Trial> = [
 
 // Draws keys of 1 to 512 KB. Blocks fit worst beside others of nearly their size, so that's what
 // most of the histograms have.
-fn drawn(seed: Int) -> Trial {
+pub fn drawn(seed: Int) -> Trial {
   var rng = random.new(u64(seed))
   use: Use = if rng.chance(0.5) { :one_at_a_time } else { Use.all[rng.below(Use.all.size)] }
   key_step = rng.between(40, 76)
@@ -123,22 +125,9 @@ fn Trial.play(self, buckets: Buckets) {
   }
 }
 
-fn Trial.is_within_budgets(self) -> Bool {
-  buckets = Buckets.of(List.filled_by(@edges, edge => edge))
+pub fn trial_fits(trial: Trial) -> Bool {
+  buckets = buckets_with(trial.edges)
   before = peak_bytes()
-  @play(buckets)
-  used = peak_bytes() - before
-  allowed = @use.budgets * @budget_bytes + allowance_bytes
-  Console.print("{used} of {allowed} bytes: {self}")
-
-  // A very low figure would mean that the budget is wasted, or that this measured nothing.
-  allowed / 3 < used <= allowed
-}
-
-// Measures one trial, since a process has only one peak.
-pub fn run() -> u8 {
-  [kind, argument] = Env.args() else panic("the arguments are `case` or `drawn`, and a number")
-  number = argument.to_int() else panic("that isn't a number")
-  trial = if kind == "case" { cases[number - 1] } else { drawn(seed: number) }
-  if trial.is_within_budgets() { 0 } else { 1 }
+  trial.play(buckets)
+  fits(peak_bytes() - before, trial.use.budgets * trial.budget_bytes + allowance_bytes, "{trial}")
 }

@@ -1,8 +1,8 @@
-// Measures a layout with the allocator that a program with tasks gets, such as a server.
+// Takes a measurement with the allocator that a program with tasks gets, such as a server.
 
 import tasks
-import ./layouts
+import ./measurements
 
 fn main() -> u8 {
-  tasks.all(() => layouts.run(), () => {}).0
+  tasks.all(() => measurements.run(:with_tasks), () => {}).0
 }
