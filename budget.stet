@@ -64,29 +64,36 @@ fn bytes_per_key(bucket_count: Int, max_key_bytes: Size) -> Int {
     + block_bytes(entry_bytes + counters_per_key * counter_bytes)
 }
 
-// An allocator rounds a block up, by as much as a quarter, or to a multiple of 16. The one in a
-// program without tasks has only two sizes between 1 KB and 2 KB, and adds up to 730 bytes there.
+// The price of a block of `size` bytes, which covers the most that it was seen to take. A program
+// gets one allocator if it runs tasks and another if it doesn't, and a budget pays for the worse.
+// Raising a price costs some budgets keys, which README.md's "Upgrading" then has to say.
 fn block_bytes(size: Int) -> Int {
-  rounding = if size <= 1024 { size / 4 } else { max(size / 4, 800) }
-  max(size + rounding + 16, packed_bytes(size))
-}
+  // Either allocator may round a block up by a quarter, or to a multiple of 16. That's the price
+  // unless a row below has a higher one.
+  usual = size + size / 4 + 16
 
-// The one in a program with tasks fits so few blocks of 4 to 16 KB in a 64 KB page that what's left
-// over counts too. A third more for all of them would cost some budgets over 6% of their keys.
-// Past 1 MB, a block has a mapping to itself.
-table packed_bytes(size: Int) -> Int {
-  4097..=12_288      => size * 133 / 100
-  12_289..=16_384    => 16_384
-  16_385..=1_048_576 => run_bytes(size)
-  else               => size
-}
+  match size {
+    // Without tasks, there are only two sizes between 1 KB and 2 KB, which adds up to 730 bytes.
+    // This allows 800 until a quarter is more.
+    1025..=3200 => size + 800 + 16
 
-// In between, it takes a run of 4 KB pages, in one of four sizes for each doubling, with a page
-// more for a header from 64 KB up. All of that counts, since an earlier tracker may have written
-// where this one doesn't. A little more pays for what's left over between the runs, which is
-// more for long ones.
-fn run_bytes(size: Int) -> Int {
-  rounded = size.round_up(1 << ((size - 1).bit_width() - 3))
-  run = rounded + if rounded >= 65_536 { 4096 } else { 0 }
-  run + if rounded > 131_072 { run / 16 } else { run / 32 }
+    // With tasks, so few of these fit in a 64 KB page that each pays a share of what's left over.
+    4097..=12_288 => size * 133 / 100
+
+    // No more than four of these fit, so each pays for at least a quarter of the page.
+    12_289..=16_384 => max(usual, 16_384)
+
+    // With tasks, these take a run of 4 KB pages, in one of four sizes for each doubling, with a
+    // page more for a header from 64 KB up. All of that counts, since an earlier tracker may have
+    // written where this one doesn't. The gaps between runs add a little, and more for long ones.
+    16_385..=1_048_576 => {
+      rounded = size.round_up(1 << ((size - 1).bit_width() - 3))
+      run = rounded + if rounded >= 65_536 { 4096 } else { 0 }
+      gap = if rounded > 131_072 { run / 16 } else { run / 32 }
+      max(usual, run + gap)
+    }
+
+    // The rest pack well or, past 1 MB, have a mapping to themselves.
+    else => usual
+  }
 }
