@@ -52,17 +52,20 @@ pub fn keys_for(budget_bytes: Int, buckets: Buckets, max_key_bytes: Size) -> Siz
     / bytes_per_key(buckets.count(), max_key_bytes)
 }
 
-// The remainder and the edges each have a number for every bucket. There's also room for a spare
+// The remainder is a histogram, and the edges take as much as one. There's also room for a spare
 // key, since removing one from the map takes a copy of it.
 fn shared_bytes(bucket_count: Int, max_key_bytes: Size) -> Int {
-  tracker_bytes + 2 * block_bytes(bucket_count * int_bytes) + block_bytes(max_key_bytes)
+  tracker_bytes + 2 * block_bytes(histogram_bytes(bucket_count)) + block_bytes(max_key_bytes)
 }
 
 fn bytes_per_key(bucket_count: Int, max_key_bytes: Size) -> Int {
-  block_bytes(bucket_count * int_bytes)
+  block_bytes(histogram_bytes(bucket_count))
     + block_bytes(max_key_bytes)
     + block_bytes(entry_bytes + counters_per_key * counter_bytes)
 }
+
+// The size of a histogram's block, which has a count for each bucket.
+pub fn histogram_bytes(bucket_count: Int) -> Int { bucket_count * int_bytes }
 
 // The price of a block of `size` bytes, which covers the most that it was seen to take. A program
 // gets one allocator if it runs tasks and another if it doesn't, and a budget pays for the worse.

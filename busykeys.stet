@@ -9,7 +9,7 @@ import ./budget
 import ./envelope { Reader, Writer }
 import ./histograms
 import ./percentiles { is_percentile }
-import ./places { Place, copy_with_room }
+import ./places { Place, copy_with_room, map_with_room }
 import ./summaries
 import ./tallies { Tallies, Tally }
 
@@ -220,13 +220,10 @@ fn Tracker.with_room(
 ) -> Tracker {
   require max_keys >= 1, counters >= 1
 
-  // A map that grew by doubling could end up with twice the room that was budgeted.
-  var summaries = Map<Text, Summary>()
-  summaries.reserve(max_keys)
   Tracker {
     max_keys,
     max_key_bytes,
-    summaries,
+    summaries: map_with_room(max_keys),
     remainder: Histogram.new(buckets),
     tallies: Tallies.new(counters),
   }
@@ -241,8 +238,7 @@ pub fn Tracker.duplicate(self) -> Tracker {
     and result.max_key_bytes == @max_key_bytes
     and result.counters() == @counters()
 
-  var summaries = Map<Text, Summary>()
-  summaries.reserve(@max_keys)
+  var summaries = map_with_room(@max_keys)
   for position in 0..@summaries.size {
     invariant identical(summaries.entry_list(), @summaries.entry_list()[..position])
 

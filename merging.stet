@@ -193,8 +193,7 @@ fn summaries_of(
   proved require line_up(first, second) and are_candidates(first, second, staying)
   claim are_summaries(first, second, staying, bar, result)
 
-  var summaries = Map<Text, Summary>()
-  summaries.reserve(first.max_keys)
+  var summaries = map_with_room(first.max_keys)
   for at, candidate in staying {
     invariant are_summaries(first, second, staying[..at], bar, summaries)
 

@@ -78,8 +78,7 @@ fn Tracker.read(
   tallies = Tallies.read(edit reader, max_keys * budget.counters_per_key, remainder.extremes())
   bar = tallies.highest_count()
 
-  var summaries = Map<Text, Summary>()
-  summaries.reserve(max_keys)
+  var summaries = map_with_room(max_keys)
   var count = remainder.count, possible = 0, most_missed = 0
   for _ in 0..reader.int_within(0, max_keys) {
     invariant every _, summary in summaries { summary.max_missed <= most_missed }
