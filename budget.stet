@@ -2,9 +2,9 @@
 
 import ./buckets { Buckets }
 
-// More counters mean that fewer quiet keys share one and are mistaken for a busy key, but leave
+// More tallies mean that fewer quiet keys share one and are mistaken for a busy key, but leave
 // less for histograms. Changing this changes which keys share a tally, and so the answers.
-pub const counters_per_key = 32
+pub const tallies_per_key = 32
 
 // The tracker's own fields, and what its lists and its map take however short they are.
 const tracker_bytes = 1024
@@ -14,8 +14,8 @@ const entry_bytes = 168
 
 const int_bytes = 8
 
-// A counter holds a count and a slowest reading.
-const counter_bytes = 2 * int_bytes
+// A tally holds a count and a slowest reading.
+const tally_bytes = 2 * int_bytes
 
 pub data BudgetTooSmall { budget_bytes: Int, needed_bytes: Int }
 
@@ -61,7 +61,7 @@ fn shared_bytes(bucket_count: Int, max_key_bytes: Size) -> Int {
 fn bytes_per_key(bucket_count: Int, max_key_bytes: Size) -> Int {
   block_bytes(histogram_bytes(bucket_count))
     + block_bytes(max_key_bytes)
-    + block_bytes(entry_bytes + counters_per_key * counter_bytes)
+    + block_bytes(entry_bytes + tallies_per_key * tally_bytes)
 }
 
 // The size of a histogram's block, which has a count for each bucket.

@@ -189,18 +189,18 @@ pub fn Tracker.new(
       and identical(result.remainder.buckets, buckets)
   }
 
-  // Its keys and their counters fit in the budget, and no more keys would.
+  // Its keys and their tallies fit in the budget, and no more keys would.
   claim if succeeds {
     result.max_keys >= 1
       and budget_for(result.max_keys, buckets, max_key_bytes) <= budget_bytes
-      and result.counters() == result.max_keys * budget.counters_per_key
+      and result.counters() == result.max_keys * budget.tallies_per_key
       and every keys: Size {
         keys <= result.max_keys or budget_for(keys, buckets, max_key_bytes) > budget_bytes
       }
   }
 
   max_keys = budget.keys_for(budget_bytes, buckets, max_key_bytes)
-  Tracker.with_room(max_keys, max_keys * budget.counters_per_key, buckets, max_key_bytes)
+  Tracker.with_room(max_keys, max_keys * budget.tallies_per_key, buckets, max_key_bytes)
 }
 
 // Returns the smallest budget that gives a tracker room for this many keys.
@@ -214,18 +214,18 @@ pub fn budget_for(
 
 fn Tracker.with_room(
   max_keys: Size,
-  counters: Size,
+  tally_count: Size,
   buckets: Buckets,
   max_key_bytes: Size,
 ) -> Tracker {
-  require max_keys >= 1, counters >= 1
+  require max_keys >= 1, tally_count >= 1
 
   Tracker {
     max_keys,
     max_key_bytes,
     summaries: map_with_room(max_keys),
     remainder: Histogram.new(buckets),
-    tallies: Tallies.new(counters),
+    tallies: Tallies.new(tally_count),
   }
 }
 
@@ -648,7 +648,8 @@ proof fn summary_is_part_of_count(tracker: Tracker, position: Size) {
   claim tracker.summaries.value_at(position).possible() <= tracker.count
 }
 
-// How many counters the keys without a histogram share.
+// How many tallies the keys without a histogram share. Callers' claims may use this name, so it's
+// the one place where a tally is called a counter.
 pub spec fn Tracker.counters(self) -> Int { @tallies.size() }
 
 // Whether this key, or one that shares its tally, has had a reading at least this slow.

@@ -254,7 +254,7 @@ test "a reading past the largest count is refused, and changes nothing" {
 
 test "a key that's too long has no range, even when every tally is in use" {
   var tracker = with_every_tally_in_use()
-  expect tracker.tallies.counters.all(tally => tally.count > 0)
+  expect tracker.tallies.items.all(tally => tally.count > 0)
   too_long = "k".repeat(65)
   expect tracker.add(too_long, 5000) fails KeyTooLong { .. }
   expect tracker.percentile(too_long, 99) is none

@@ -40,7 +40,7 @@ pub fn Tracker.merge(edit self, other: Tracker) fails Mismatch | TooManyReadings
   if @count.checked_add(other.count) is none { fail TooManyReadings {} }
 
   // Only a test can make a tracker whose room doesn't settle how many tallies it has.
-  if @tallies.counters.size != other.tallies.counters.size { panic("the tallies don't line up") }
+  if @tallies.items.size != other.tallies.items.size { panic("the tallies don't line up") }
 
   // Combining reorders the keys, and their order settles ties when one is demoted. An empty tracker
   // shouldn't change even that.

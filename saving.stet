@@ -40,13 +40,13 @@ pub fn Tracker.load(bytes: [u8], budget_bytes: Int) -> Tracker fails BadBytes | 
   claim if fails TooLargeToLoad(refusal) { refusal.needed_bytes > budget_bytes }
   claim if succeeds {
     budget_for(result.max_keys, result.remainder.buckets, result.max_key_bytes) <= budget_bytes
-      and result.counters() == result.max_keys * budget.counters_per_key
+      and result.counters() == result.max_keys * budget.tallies_per_key
   }
 
   var reader = envelope.open(bytes)
 
   // Each tally and each edge takes at least a byte, so a few bytes can't ask for many of them.
-  max_keys = reader.int_within(1, reader.rest.size / budget.counters_per_key)
+  max_keys = reader.int_within(1, reader.rest.size / budget.tallies_per_key)
   max_key_bytes = Size.of(reader.int()) else fail BadBytes.damaged
   edges = reader.int_within(0, reader.rest.size)
   needed_bytes = budget.checked_bytes_for(max_keys, edges, max_key_bytes) else fail BadBytes.damaged
@@ -66,16 +66,16 @@ fn Tracker.read(
   buckets: Buckets,
   max_key_bytes: Size,
 ) -> Tracker fails BadBytes {
-  require 1 <= max_keys <= Size.largest() / budget.counters_per_key
+  require 1 <= max_keys <= Size.largest() / budget.tallies_per_key
   claim if succeeds {
     result.max_keys == max_keys
       and result.max_key_bytes == max_key_bytes
       and identical(result.remainder.buckets, buckets)
-      and result.counters() == max_keys * budget.counters_per_key
+      and result.counters() == max_keys * budget.tallies_per_key
   }
 
   remainder = Histogram.read(edit reader, buckets)
-  tallies = Tallies.read(edit reader, max_keys * budget.counters_per_key, remainder.extremes())
+  tallies = Tallies.read(edit reader, max_keys * budget.tallies_per_key, remainder.extremes())
   bar = tallies.highest_count()
 
   var summaries = map_with_room(max_keys)

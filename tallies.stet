@@ -1,5 +1,5 @@
 // Upper limits on how many readings each key has, and on how slow they were, for any number of keys
-// in a fixed space. Keys share counters by their hash, so a key's tally may be too high, but is
+// in a fixed space. Keys share tallies by their hash, so a key's tally may be too high, but is
 // never too low.
 
 import xxh
@@ -8,19 +8,19 @@ import ./percentiles { Range }
 
 pub data Tally { count: Int = 0, slowest: Int = Int.min_value() }
 
-pub type Tallies { pub readonly counters: List<Tally> } where counters.size >= 1
+pub type Tallies { pub readonly items: List<Tally> } where items.size >= 1
 
 pub fn Tallies.new(size: Size) -> Tallies {
   require size >= 1
   claim result.size() == size
   claim every key: Text { result.get(key) == Tally {} }
 
-  Tallies { counters: List.filled(size, Tally {}) }
+  Tallies { items: List.filled(size, Tally {}) }
 }
 
-pub spec fn Tallies.size(self) -> Int { @counters.size }
+pub spec fn Tallies.size(self) -> Int { @items.size }
 
-pub fn Tallies.get(self, key: Str) -> Tally { @counters[counter_for(key, @counters.size)] }
+pub fn Tallies.get(self, key: Str) -> Tally { @items[position_for(key, @items.size)] }
 
 // Makes the key's tally have at least this count, and at least this slowest reading.
 pub fn Tallies.raise(edit self, key: Str, count: Int, slowest: Int) {
@@ -31,21 +31,21 @@ pub fn Tallies.raise(edit self, key: Str, count: Int, slowest: Int) {
     @get(other) == if @are_shared(key, other) { @get(key) } else { (old self).get(other) }
   }
 
-  edit counter = @counters[counter_for(key, @counters.size)]
-  counter.count = max(counter.count, count)
-  counter.slowest = max(counter.slowest, slowest)
+  edit tally = @items[position_for(key, @items.size)]
+  tally.count = max(tally.count, count)
+  tally.slowest = max(tally.slowest, slowest)
 }
 
 // Adds each of `other`'s tallies to the one here, which keeps the larger slowest.
 pub fn Tallies.absorb(edit self, other: Tallies) {
-  require other.counters.size == @counters.size
-  claim @counters.size == old @counters.size
-  claim every at, tally in @counters { is_sum(tally, (old @counters)[at], other.counters[at]) }
+  require other.items.size == @items.size
+  claim @items.size == old @items.size
+  claim every at, tally in @items { is_sum(tally, (old @items)[at], other.items[at]) }
   claim every key: Text { is_sum(@get(key), (old self).get(key), other.get(key)) }
 
-  for at, theirs in other.counters {
-    ours = @counters[at]
-    @counters[at] = Tally {
+  for at, theirs in other.items {
+    ours = @items[at]
+    @items[at] = Tally {
       count: ours.count + theirs.count,
       slowest: max(ours.slowest, theirs.slowest),
     }
@@ -58,15 +58,15 @@ pub spec fn is_sum(sum: Tally, one: Tally, other: Tally) -> Bool {
 
 pub fn Tallies.highest_count(self) -> Int {
   claim result >= 0 and @are_up_to(result)
-  claim result == 0 or any tally in @counters { tally.count == result }
+  claim result == 0 or any tally in @items { tally.count == result }
 
   var highest = 0
-  for tally in @counters { highest = max(highest, tally.count) }
+  for tally in @items { highest = max(highest, tally.count) }
   highest
 }
 
 pub fn Tallies.write(self, edit writer: Writer) {
-  for tally in @counters {
+  for tally in @items {
     writer.put_int(tally.count)
     if tally.count > 0 { writer.put_int(tally.slowest) }
   }
@@ -85,28 +85,28 @@ pub fn Tallies.read(edit reader: Reader, size: Size, within: Range?) -> Tallies 
     }
   }
 
-  var counters = List.filled(size, Tally {})
+  var items = List.filled(size, Tally {})
   for at in 0..size {
     count = reader.int_within(0, Int.max_value())
     if count == 0 { continue }
     span = within else fail :damaged
-    counters[at] = Tally { count, slowest: reader.int_within(span.low, span.high) }
+    items[at] = Tally { count, slowest: reader.int_within(span.low, span.high) }
   }
 
-  Tallies { counters }
+  Tallies { items }
 }
 
 // Whether no tally has a higher count than this, even one that no key has.
 pub spec fn Tallies.are_up_to(self, count: Int) -> Bool {
-  every tally in @counters { tally.count <= count }
+  every tally in @items { tally.count <= count }
 }
 
 pub spec fn Tallies.are_shared(self, key: Str, other: Str) -> Bool {
-  counter_for(key, @counters.size) == counter_for(other, @counters.size)
+  position_for(key, @items.size) == position_for(other, @items.size)
 }
 
 // Keys that were chosen to collide can widen other keys' ranges, but can't make one wrong.
-fn counter_for(key: Str, size: Size) -> Size {
+fn position_for(key: Str, size: Size) -> Size {
   require size >= 1
   claim result < size
 

@@ -1,6 +1,6 @@
 import ./envelope
 
-test "keys that share a counter share its highest count and its slowest reading" {
+test "keys that share a tally share its highest count and its slowest reading" {
   var tallies = Tallies.new(1)
   tallies.raise("a", count: 5, slowest: -20)
   tallies.raise("b", count: 3, slowest: -10)
@@ -8,19 +8,19 @@ test "keys that share a counter share its highest count and its slowest reading"
   expect tallies.get(each("a", "b", "c")) == Tally { count: 5, slowest: -10 }
 }
 
-test "a slow reading leaves the other counters alone" {
+test "a slow reading leaves the other tallies alone" {
   var tallies = Tallies.new(1000)
   tallies.raise("fast", count: 1, slowest: 10)
   tallies.raise("slow", count: 2, slowest: 30_000)
   expect tallies.get("fast") == Tally { count: 1, slowest: 10 }
 }
 
-test "similar keys spread over the counters" {
+test "similar keys spread over the tallies" {
   var tallies = Tallies.new(1000)
   for id in 0..1000 { tallies.raise("customer-{id}", count: 1, slowest: 0) }
 
   // A random choice would use about 632 of them.
-  expect tallies.counters.sum(tally => tally.count) > 580
+  expect tallies.items.sum(tally => tally.count) > 580
 }
 
 test "absorbing adds each tally's counts, and keeps its larger slowest" {
@@ -45,7 +45,7 @@ test "tallies read back as they were written, if their slowest is among the rema
   bytes = envelope.seal((edit writer) => written.write(edit writer))
 
   var reader = envelope.open(bytes)
-  expect Tallies.read(edit reader, 10, Range { low: -20, high: -20 }).counters == written.counters
+  expect Tallies.read(edit reader, 10, Range { low: -20, high: -20 }).items == written.items
 
   reader = envelope.open(bytes)
   within: Range? = each(none, Range { low: -19, high: 0 }, Range { low: -30, high: -21 })

@@ -80,9 +80,9 @@ spec fn is_demotion(before: Rest, after: Rest, candidate: Candidate, side: Track
     and after.remainder.values == before.remainder.values + summary.histogram.values
     and after.tallies.size() == before.tallies.size()
     and after.has(candidate.key, summary.histogram.values)
-    and (every tally in after.tallies.counters {
+    and (every tally in after.tallies.items {
       tally.count == candidate.max_readings
-        or any earlier in before.tallies.counters { earlier.count == tally.count }
+        or any earlier in before.tallies.items { earlier.count == tally.count }
     })
     and every key: Text {
       (was, now) = (before.tallies.get(key), after.tallies.get(key))
@@ -138,7 +138,7 @@ spec fn rest_covers(first: Tracker, second: Tracker, gone: [Candidate], rest: Re
 
 // No count is higher than it has to be.
 spec fn rest_is_low(first: Tracker, second: Tracker, gone: [Candidate], rest: Rest) -> Bool {
-  every tally in rest.tallies.counters {
+  every tally in rest.tallies.items {
     tally.count <= first.bar + second.bar or any one in gone { tally.count == one.max_readings }
   }
 }
@@ -322,7 +322,7 @@ proof fn bar_stays_low(
   require cut == min(ranked.size, first.max_keys)
   require rest_is_low(first, second, ranked[cut..], rest)
   require are_summaries(first, second, ranked[..cut], bar, summaries)
-  require bar == 0 or any tally in rest.tallies.counters { tally.count == bar }
+  require bar == 0 or any tally in rest.tallies.items { tally.count == bar }
   claim summaries.values().sum(summary => summary.histogram.count + summary.max_missed)
       + (first.max_keys - summaries.size) * bar
     <= first.count + second.count
