@@ -55,6 +55,7 @@ pub unique type Tracker {
 }
   // It holds no more than its budget paid for, and no method changes those limits.
   claim @max_keys >= 1
+  claim @counters() == @max_keys * budget.tallies_per_key
   claim @summaries.size + @spares.size <= @max_keys
   claim every place in @spares { place.is_unused(@remainder.buckets) }
   claim every key, _ in @summaries { key.size <= @max_key_bytes }
@@ -65,7 +66,6 @@ pub unique type Tracker {
   claim every method {
     @max_keys == old @max_keys
       and @max_key_bytes == old @max_key_bytes
-      and @counters() == (old self).counters()
       and identical(@remainder.buckets, old @remainder.buckets)
   }
 
@@ -193,14 +193,19 @@ pub fn Tracker.new(
   claim if succeeds {
     result.max_keys >= 1
       and budget_for(result.max_keys, buckets, max_key_bytes) <= budget_bytes
-      and result.counters() == result.max_keys * budget.tallies_per_key
       and every keys: Size {
         keys <= result.max_keys or budget_for(keys, buckets, max_key_bytes) > budget_bytes
       }
   }
 
   max_keys = budget.keys_for(budget_bytes, buckets, max_key_bytes)
-  Tracker.with_room(max_keys, max_keys * budget.tallies_per_key, buckets, max_key_bytes)
+  Tracker {
+    max_keys,
+    max_key_bytes,
+    summaries: map_with_room(max_keys),
+    remainder: Histogram.new(buckets),
+    tallies: Tallies.new(max_keys * budget.tallies_per_key),
+  }
 }
 
 // Returns the smallest budget that gives a tracker room for this many keys.
@@ -212,31 +217,12 @@ pub fn budget_for(
   budget.bytes_for(keys, buckets, max_key_bytes)
 }
 
-fn Tracker.with_room(
-  max_keys: Size,
-  tally_count: Size,
-  buckets: Buckets,
-  max_key_bytes: Size,
-) -> Tracker {
-  require max_keys >= 1, tally_count >= 1
-
-  Tracker {
-    max_keys,
-    max_key_bytes,
-    summaries: map_with_room(max_keys),
-    remainder: Histogram.new(buckets),
-    tallies: Tallies.new(tally_count),
-  }
-}
-
 // Returns a separate tracker in the same state, which takes as much memory again.
 pub fn Tracker.duplicate(self) -> Tracker {
   claim result.history == @history and result.has_history == @has_history
   claim identical(result.remainder, @remainder)
   claim identical(result.summaries.entry_list(), @summaries.entry_list())
-  claim result.max_keys == @max_keys
-    and result.max_key_bytes == @max_key_bytes
-    and result.counters() == @counters()
+  claim result.max_keys == @max_keys and result.max_key_bytes == @max_key_bytes
 
   var summaries = map_with_room(@max_keys)
   for position in 0..@summaries.size {

@@ -39,9 +39,6 @@ pub fn Tracker.merge(edit self, other: Tracker) fails Mismatch | TooManyReadings
   if not differences.is_empty() { fail Mismatch { differences } }
   if @count.checked_add(other.count) is none { fail TooManyReadings {} }
 
-  // Only a test can make a tracker whose room doesn't settle how many tallies it has.
-  if @tallies.items.size != other.tallies.items.size { panic("the tallies don't line up") }
-
   // Combining reorders the keys, and their order settles ties when one is demoted. An empty tracker
   // shouldn't change even that.
   if other.count == 0 { return }
@@ -73,8 +70,8 @@ pub spec fn are_alike(first: Tracker, second: Tracker) -> Bool {
 // Returns a new tracker with the readings of both. It decides which keys stay before it makes any
 // histogram, so it never has more of them than there's room for.
 fn combine(first: Tracker, second: Tracker) -> Tracker {
-  proved require line_up(first, second)
-  claim line_up(first, result) and result.count == first.count + second.count
+  proved require are_alike(first, second)
+  claim are_alike(first, result) and result.count == first.count + second.count
   claim result.history == first.history + second.history
   claim result.has_history == (first.has_history and second.has_history)
 
@@ -153,7 +150,7 @@ type Rest { remainder: Histogram, tallies: Tallies }
 
 // Adds up the remainders and the tallies, and demotes the candidates that are leaving.
 fn Rest.of(first: Tracker, second: Tracker, leaving: [Candidate]) -> Rest {
-  proved require line_up(first, second) and are_candidates(first, second, leaving)
+  proved require are_alike(first, second) and are_candidates(first, second, leaving)
   claim is_rest(first, second, leaving, result)
 
   var rest = Rest { remainder: copy first.remainder, tallies: copy first.tallies }
@@ -175,7 +172,7 @@ fn Rest.of(first: Tracker, second: Tracker, leaving: [Candidate]) -> Rest {
 // Takes the candidate's histogram from one side, if it has one there.
 fn Rest.demote(edit self, candidate: Candidate, side: Tracker) {
   proved require identical(@remainder.buckets, side.remainder.buckets)
-  proved require @tallies.size() == side.counters()
+  proved require @tallies.size() == side.tallies.size()
   claim is_demotion(old self, self, candidate, side)
 
   summary = side.summaries.get(candidate.key) else return
@@ -190,7 +187,7 @@ fn summaries_of(
   staying: [Candidate],
   bar: Int,
 ) -> Map<Text, Summary> {
-  proved require line_up(first, second) and are_candidates(first, second, staying)
+  proved require are_alike(first, second) and are_candidates(first, second, staying)
   claim are_summaries(first, second, staying, bar, result)
 
   var summaries = map_with_room(first.max_keys)
@@ -206,7 +203,7 @@ fn summaries_of(
 
 // Returns what the two know of a key, with at least `bar` possible readings.
 fn combined_summary(first: Tracker, second: Tracker, key: Str, bar: Int) -> Summary {
-  proved require line_up(first, second)
+  proved require are_alike(first, second)
   claim is_combined(first, second, key, bar, result)
 
   // A copy of one of `second`'s histograms would keep its edges alive, which no budget pays for.

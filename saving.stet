@@ -40,7 +40,6 @@ pub fn Tracker.load(bytes: [u8], budget_bytes: Int) -> Tracker fails BadBytes | 
   claim if fails TooLargeToLoad(refusal) { refusal.needed_bytes > budget_bytes }
   claim if succeeds {
     budget_for(result.max_keys, result.remainder.buckets, result.max_key_bytes) <= budget_bytes
-      and result.counters() == result.max_keys * budget.tallies_per_key
   }
 
   var reader = envelope.open(bytes)
@@ -71,7 +70,6 @@ fn Tracker.read(
     result.max_keys == max_keys
       and result.max_key_bytes == max_key_bytes
       and identical(result.remainder.buckets, buckets)
-      and result.counters() == max_keys * budget.tallies_per_key
   }
 
   remainder = Histogram.read(edit reader, buckets)

@@ -3,10 +3,6 @@
 
 part of busykeys
 
-spec fn line_up(first: Tracker, second: Tracker) -> Bool {
-  are_alike(first, second) and first.counters() == second.counters()
-}
-
 // What one tracker knows of a key, with or without a histogram.
 spec fn Tracker.counted_values(self, key: Str) -> [Int] {
   if @summaries.get(key) is some(summary) { summary.histogram.values } else { [] }
@@ -107,7 +103,7 @@ spec fn is_rest(first: Tracker, second: Tracker, gone: [Candidate], rest: Rest) 
 // It has counted both remainders, and the histograms of the keys that have gone.
 spec fn rest_counts(first: Tracker, second: Tracker, gone: [Candidate], rest: Rest) -> Bool {
   identical(rest.remainder.buckets, first.remainder.buckets)
-    and rest.tallies.size() == first.counters()
+    and rest.tallies.size() == first.tallies.size()
     and rest.remainder.count
       == first.remainder.count
         + second.remainder.count
@@ -199,7 +195,7 @@ proof fn rest_after_demoting(
   between: Rest,
   after: Rest,
 ) {
-  require line_up(first, second) and is_candidate(first, second, candidate)
+  require are_alike(first, second) and is_candidate(first, second, candidate)
   require is_rest(first, second, gone, before)
   require is_demotion(before, between, candidate, first)
   require is_demotion(between, after, candidate, second)
@@ -222,7 +218,7 @@ proof fn counts_are_kept(
   summaries: Map<Text, Summary>,
   bar: Int,
 ) {
-  require line_up(first, second) and is_ranking(first, second, ranked) and 0 <= cut <= ranked.size
+  require are_alike(first, second) and is_ranking(first, second, ranked) and 0 <= cut <= ranked.size
   require rest_counts(first, second, ranked[cut..], rest)
   require are_summaries(first, second, ranked[..cut], bar, summaries)
   claim first.count + second.count
@@ -318,7 +314,7 @@ proof fn bar_stays_low(
   summaries: Map<Text, Summary>,
   bar: Int,
 ) {
-  require line_up(first, second) and is_ranking(first, second, ranked)
+  require are_alike(first, second) and is_ranking(first, second, ranked)
   require cut == min(ranked.size, first.max_keys)
   require rest_is_low(first, second, ranked[cut..], rest)
   require are_summaries(first, second, ranked[..cut], bar, summaries)
@@ -395,7 +391,7 @@ proof fn readings_are_kept(
   spec history = first.history + second.history
   spec has_history = first.has_history and second.has_history
 
-  require line_up(first, second) and is_ranking(first, second, ranked) and 0 <= cut <= ranked.size
+  require are_alike(first, second) and is_ranking(first, second, ranked) and 0 <= cut <= ranked.size
   require rest_covers(first, second, ranked[cut..], rest)
   require are_summaries(first, second, ranked[..cut], bar, summaries)
 
