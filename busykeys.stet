@@ -1,8 +1,10 @@
-// Separate percentiles for the busiest keys in a stream, under one memory budget.
+// Separate percentiles for the busiest keys in a stream, under one memory budget. This file has the
+// tracker, the rules that it always keeps, and how one is made. Each other job is in one of its
+// parts.
 
 pub module
 
-part adding, queries, merging, saving, proofs/merged
+part adding, queries, merging, saving, proofs/terms, proofs/tracked, proofs/merged
 
 import ./buckets
 import ./budget
@@ -236,103 +238,4 @@ pub fn Tracker.duplicate(self) -> Tracker {
     bar: @bar,
     swept: @swept,
   }
-}
-
-// With room for k keys, a key that has more than one in k of the readings has a histogram, and no
-// key is said to have missed more than that share.
-pub proof fn busy_keys_are_tracked(tracker: Tracker, key: Str) {
-  claim if tracker.has_history
-      and readings_of(tracker.history, key).size * tracker.max_keys > tracker.history.size {
-    tracker.summaries.has(key)
-  }
-
-  claim if tracker.summaries.get(key) is some(summary) {
-    summary.max_missed * tracker.max_keys <= tracker.count
-  }
-
-  bar_is_low(tracker)
-}
-
-// A slow reading only casts doubt on keys that share its key's tally. A row has this same range, so
-// no key is listed as possibly over a limit unless one of those keys has had a reading over it.
-pub proof fn doubt_stays_in_its_tally(tracker: Tracker, key: Str, percentile: Percentile) {
-  claim if tracker.has_history and tracker.percentile(key, percentile) is some(range) {
-    tracker.tally_has_had(key, range.high)
-  }
-
-  readings_are_in_history(tracker.history, key)
-}
-
-proof fn readings_are_in_history(history: [Reading], key: Str) {
-  claim every value in readings_of(history, key) {
-    any reading in history { reading.key == key and reading.value == value }
-  }
-}
-
-proof fn bar_is_low(tracker: Tracker) {
-  claim tracker.bar * tracker.max_keys <= tracker.count
-
-  prove tracker.summaries.values().sum(summary => summary.histogram.count + summary.max_missed)
-    >= tracker.summaries.size * tracker.bar
-}
-
-proof fn summary_is_part_of_count(tracker: Tracker, position: Size) {
-  require position < tracker.summaries.size
-  claim tracker.summaries.value_at(position).possible() <= tracker.count
-}
-
-// How many tallies the keys without a histogram share. Callers' claims may use this name, so it's
-// the one place where a tally is called a counter.
-pub spec fn Tracker.counters(self) -> Int { @tallies.size() }
-
-// Whether this key, or one that shares its tally, has had a reading at least this slow.
-pub spec fn Tracker.tally_has_had(self, key: Str, at_least: Int) -> Bool {
-  any reading in @history {
-    @tallies.are_shared(key, reading.key) and reading.value >= at_least
-  }
-}
-
-// The limit that applies to a key.
-pub spec fn limit_of(key: Str, usual: Int, own_limits: Map<Text, Int>) -> Int {
-  if own_limits.has(key) { own_limits[key] } else { usual }
-}
-
-// Whether the rows go from the most possible readings to the fewest, with ties in key order.
-pub spec fn is_busiest_first(rows: [Row]) -> Bool {
-  every j in 0..rows.size {
-    every i in 0..j { is_busier(rows[i], rows[j]) }
-  }
-}
-
-pub spec fn is_busier(first: Row, second: Row) -> Bool {
-  lead = (first.counted + first.max_missed) - (second.counted + second.max_missed)
-  lead > 0 or (lead == 0 and first.key < second.key)
-}
-
-// Whether a row's range has its key's true percentile, and its counts have the true count between
-// them.
-pub spec fn Tracker.is_truthful(self, row: Row, percentile: Percentile) -> Bool {
-  (not @has_history
-      or row.counted <= readings_of(@history, row.key).size <= row.counted + row.max_missed)
-    and every truth: Int {
-      if @is_true_percentile(row.key, percentile, truth) {
-        row.range.low <= truth <= row.range.high
-      }
-    }
-}
-
-// Whether `value` is known to be this percentile of all the readings that the key has ever had.
-pub spec fn Tracker.is_true_percentile(self, key: Str, percentile: Percentile, value: Int) -> Bool {
-  @has_history and is_percentile(readings_of(@history, key), percentile, value)
-}
-
-spec fn Tracker.known_readings(self, key: Str) -> [Int] {
-  if @has_history { readings_of(@history, key) } else { [] }
-}
-
-// The values of one key's readings, in the order that they came.
-pub spec fn readings_of(history: [Reading], key: Str) -> [Int] {
-  last = history.last() else return []
-  earlier = readings_of(history[..history.size - 1], key)
-  if last.key == key { earlier + [last.value] } else { earlier }
 }
