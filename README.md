@@ -1,9 +1,16 @@
 # busykeys
-Separate percentiles for the busiest keys in a stream, under one memory budget. Use it to find which large customers are getting slow responses, when there are too many customers to keep a histogram for each.
+This package gives separate percentiles for the busiest keys in a stream, under one memory budget. Use it to find which large customers are getting slow responses, when there are too many customers to keep a histogram for each.
 
-Frequent keys are promoted to their own small histograms, and keys that get overtaken are demoted into a shared remainder. A key may have had readings before it was promoted, so the tracker records how many it might have missed, and answers with a range that allows for them.
+You give a *tracker* readings, each of which is a key and a value, such as a customer and a response time. The busiest keys get their own histograms, and all other readings go into one shared histogram, called the *remainder*. A key may have had readings before it got its histogram, so the tracker records how many it may have *missed*, and answers with a range. It makes three promises:
 
-Add it to a Stet program with `stet add PATH_TO_THIS_FOLDER local/busykeys`. It uses no files, clock or network.
+1. **Every reading is counted exactly once,** in its key's histogram or in the remainder.
+2. **A key's true percentile always lies in its reported range,** whatever its missed readings were.
+3. **A key is called certainly over a limit only when that whole range is over it.**
+
+All three are [proved](#whats-proved) for any readings and merges. That they survive saving and loading is [only tested](#whats-only-tested).
+
+## Finding slow customers
+Add the package to a Stet program with `stet add PATH_TO_THIS_FOLDER local/busykeys`. It uses no files, clock or network.
 
 ```stet
 import local/busykeys { Buckets, Tracker }
@@ -35,6 +42,16 @@ acme is slow: 962 to 1000 ms
 
 [demo/main.stet](demo/main.stet) does the same for a million customers in 500 KB. Build it with `stet build demo/main.stet -o tmp/demo`, and run `tmp/demo`.
 
+## Reading the answers
+A percentile runs from 0 to 100, with up to four decimal places. It means the smallest reading that at least that share of the key's readings are at or below. A value that equals a limit isn't over it.
+
+The tracker also keeps *tallies*, 32 for each key that it has room for. A key's hash picks its tally, so many keys share one. A tally holds the most readings that any of its keys without a histogram may have had, and the slowest reading that the remainder has taken from its keys. A key gets a histogram when its tally overtakes the quietest key that has one, and that key's histogram goes into the remainder.
+
+- **A key without a histogram** gets a range from the remainder's smallest reading to its tally's slowest. So may a key that was never seen. Such keys are never listed, and `others` says whether any may be over. One reading over the limit in the remainder is enough for that.
+- **Ranges narrow as a key stays busy.** The top of a p99 range stays as high as the missed readings could have been until the key has about 100 counted readings for each missed one. The bottom rises much sooner, so a slow key is soon `certainly` over.
+- **A fast key may be `possibly` over for a while,** if it got its histogram when its tally already had another key's slow reading. A larger budget has more tallies, and so less of this doubt.
+- **Nothing ages.** Answers cover every reading that the tracker has counted or taken in.
+
 ## A customer with its own limit
 Give `over` a map of the keys that were promised something else. A key's own limit replaces the usual one, whether it's higher or lower, and only for that question.
 
@@ -59,7 +76,7 @@ fn main() {
 globex is slow: 93 to 100 ms
 ```
 
-Only keys with a histogram are listed. If a key without one may be over its own limit, `others` is possibly over, and `tracker.percentile` gives that key's range. A higher own limit never clears `others`, since the remainder doesn't say whose readings were slow.
+If a key without a histogram has a range that reaches past its own limit, `others` is possibly over, even if that key was never seen. A higher own limit never clears `others`, since the remainder doesn't say whose readings were slow.
 
 ## One answer for many servers
 Percentiles can't be averaged, but trackers can be merged. Each server saves its tracker as bytes, and one program loads and merges them. Storing and sending the bytes is up to you.
@@ -92,115 +109,104 @@ acme: 333 to 366 ms over 1400 requests
 
 Merging also makes "the last hour": keep twelve five-minute trackers, and have a new one take them all in.
 
-## After an upgrade
-A budget may hold fewer keys than it did in an earlier version, and trackers only merge if they have the same room. These settings are affected, and no others:
+Each merge adds doubt. On the two million readings of [test/traffic.stet](test/traffic.stet), one tracker of 1 MB has 32 keys possibly over. Cut in order into 12 parts and merged one by one, they give 61, and in 100 parts, 112.
 
-| Edges | or `max_key_bytes` | Keys lost |
-|-|-|-|
-| 512 to 2,047 | 4,097 to 16,384 | Up to about 6%, in the version that brought own limits |
-| Some from 2,048 up | Some above 16,384 | Up to about 8%, in this version |
+The bytes have a checksum, which catches accidents but not forgery. Forged bytes can give wrong answers, or a count so high that further readings are refused, so only load bytes from servers that you trust.
 
-Keys come whole, so a small budget can lose one more. With those settings, an older tracker may need a larger budget to load, and `TooLargeToLoad` says how much. It then won't merge with a new tracker of the old budget. To take it in, make a tracker with the same buckets, key length and room:
-
-```stet
-older = Tracker.load(bytes, needed_bytes)
-budget_bytes = budget_for(older.max_keys, buckets, older.max_key_bytes)
-var service = Tracker.new(budget_bytes, buckets, older.max_key_bytes)
-service.merge(older)
-```
-
-That budget is the refusal's `needed_bytes`. Give it to each server as you upgrade it, and leave the others on their old budget, so that all have the same room. For example, with 1,536 edges, a tracker of 1,000,000 bytes from before own limits has room for 59 keys, which now takes 1,057,302.
-
-`add` can now fail with `TooManyReadings` too, so a function of yours that lists `fails KeyTooLong` has to list both.
+## Sizing a server
+- **A key costs about 2 KB** with the buckets above, so 1 MB has room for 506 keys. Each key takes `max_key_bytes`, however short it is. Any key with more than one in `max_keys` of the readings has a histogram.
+- **Allow a budget for each tracker that's alive at once,** including duplicates, and one more during a merge or a load. Trackers that have been dropped take nothing more.
+- **Allow 2,097,152 bytes on top,** once for the whole process, since a process gets memory in large steps.
+- **The budget has to be memory that you really have,** since part of it is allocated at once. It doesn't cover returned rows, saved bytes, or memory that your own code used and freed. A full tracker of 1 MB saves to about 66 KB, and saving takes just those bytes.
+- **Adding a reading took about 50 ns** with a budget of 1 MB, and 200 ns with 100 MB. Now and then one call looks through all the tracked keys or, if keys or histograms take over 2 KB each, takes the memory for the next 64.
+- **Merging takes time by the budget,** however few readings there are. With 100 MB it took about 0.1 s, and saving and loading took less.
 
 ## Calls
+A call that fails changes nothing. [NOTES.md](NOTES.md) has the finer rules.
+
 | Call | What it does |
 |-|-|
 | `Buckets.growing(from, to, percent = 10)` | Makes buckets that are each at most `percent` wide. Values outside that span still count, less exactly. |
 | `Buckets.of(edges)`, `buckets.with_edge(edge)` | Makes buckets from your own edges, or adds one. An edge is the largest value of its bucket. |
 | `Tracker.new(budget_bytes, buckets, max_key_bytes = 64)` | Makes a tracker with room for `max_keys` histograms. It fails with `BudgetTooSmall` if not even one fits. |
-| `budget_for(keys, buckets, max_key_bytes = 64)` | Returns the budget that has room for this many keys. With the buckets above, a key costs about 2 KB. |
-| `tracker.add(key, value)` | Counts a reading. A key is text and a value is any Int. It fails with `KeyTooLong` if the key is over `max_key_bytes`, or else with `TooManyReadings` if `count` is already the largest Int. A failure counts nothing and changes nothing. |
-| `tracker.percentile(key, percentile)` | Returns a `Range { low, high }`, or none if the key certainly has no readings. A key without a histogram gets a range from the remainder's smallest reading to its tally's slowest (see below). |
-| `tracker.busiest(percentile)` | Returns a `Row { key, range, counted, max_missed }` for each key that has a histogram, busiest first. |
-| `tracker.over(percentile, limit, own_limits = Map())` | Returns the rows that are `certainly` and `possibly` over their limit, which is `limit` unless the key is in `own_limits`. That may have any keys, even unseen or too long ones, which are matched byte for byte. `others` says whether keys without a histogram may be over too, and the most readings that any of those has. |
-| `tracker.duplicate()` | Returns a separate tracker in the same state, such as a snapshot to report from. It takes as much memory again. A tracker can't be copied in any other way. |
-| `tracker.merge(other)` | Takes in all of `other`'s readings, and leaves `other` as it was. One that's taken in twice counts twice. It fails with `Mismatch`, which lists the `differences`, unless both have the same edges, `max_keys` and `max_key_bytes`. It fails with `TooManyReadings` if the total wouldn't fit an Int. A failure changes nothing. |
-| `tracker.save()` | Returns the tracker as bytes, which carry a version and a checksum. The full 1 MB trackers in [test/servers.stet](test/servers.stet) save to about 66 KB. |
-| `Tracker.load(bytes, budget_bytes)` | Makes the saved tracker again, with the room that it had. It fails with `BadBytes`, which is `not_a_tracker`, `unknown_version` or `damaged`. If the tracker doesn't fit the budget, it fails with `TooLargeToLoad`, which has the `needed_bytes`, before it takes any memory. One that an earlier version saved may need more than it was made with (see [After an upgrade](#after-an-upgrade)). |
+| `budget_for(keys, buckets, max_key_bytes = 64)` | Returns the budget that has room for this many keys. |
+| `tracker.add(key, value)` | Counts a reading. A key is text and a value is any Int. It fails with `KeyTooLong` if the key is over `max_key_bytes`, or else with `TooManyReadings` if `count` is already the largest Int. |
+| `tracker.percentile(key, percentile)` | Returns a `Range { low, high }`, or none if the key certainly has no readings. |
+| `tracker.busiest(percentile)` | Returns a `Row { key, range, counted, max_missed }` for each key that has a histogram. The highest `counted + max_missed` comes first, and ties are in key order. |
+| `tracker.over(percentile, limit, own_limits = Map())` | Returns the rows that are `certainly` and `possibly` over their limit, in that same order. `others` says whether keys without a histogram may be over too, and the most readings that any of those has. |
+| `tracker.duplicate()` | Returns a separate tracker in the same state. A tracker can't be copied in any other way. |
+| `tracker.merge(other)` | Takes in all of `other`'s readings, and leaves `other` as it was. One that's taken in twice counts twice. It fails with `Mismatch`, which lists the `differences`, unless both have the same edges, `max_keys` and `max_key_bytes`, or else with `TooManyReadings` if the total wouldn't fit an Int. |
+| `tracker.save()` | Returns the tracker as bytes, which carry a version. |
+| `Tracker.load(bytes, budget_bytes)` | Makes the saved tracker again, with the room that it had. It fails with `BadBytes`, which is `not_a_tracker`, `unknown_version` or `damaged`. If the tracker doesn't fit the budget, it fails with `TooLargeToLoad`, which has the `needed_bytes`, before it takes any memory. |
 | `tracker.count`, `tracker.summaries`, `tracker.remainder` | Give the number of readings, each busy key's `histogram` and `max_missed`, and the shared histogram. A histogram has `count`, `counts`, `extremes()` and `percentile(percentile)`, which all leave out a key's missed readings. |
 
-A percentile runs from 0 to 100, with up to four decimal places. It means the smallest reading that at least that share of the key's readings are at or below. A value that equals a key's limit isn't over it.
+## Upgrading
+Skip this if you're new to the package. Earlier releases charged too little for large histograms and keys, so the same budget may now hold fewer keys. Only these settings are affected:
 
-## What to expect
-- **Ranges narrow as a key stays busy.** The top of a p99 range stays as high as the missed readings could have been until the key has about 100 counted readings for each missed one. The bottom rises much sooner, so a slow key is soon `certainly` over, while a fast one that may have missed a slow reading is `possibly` over for a while. A larger budget means fewer missed readings.
-- **A slow reading only casts doubt on keys that share its key's tally.** Keys without a histogram are spread by their hash over 32 tallies for each of `max_keys`. A tally's *slowest* is the largest reading that the remainder has taken from its keys, directly or with a demoted key's histogram. A key's missed readings are taken to lie between the remainder's smallest reading and its tally's slowest, as those were when it was promoted.
-- **Another key's slow reading can still make a key `possibly` over,** if all of these hold:
-  - The two keys share a tally.
-  - The reading was in the remainder when the key was promoted. That includes the readings of the key that it replaced. Later ones change nothing while it keeps its histogram, unless they come with a merge.
-  - The key has too few counted readings to outweigh its missed ones, which are all taken to be that slow.
+| Edges | or `max_key_bytes` | Keys lost |
+|-|-|-|
+| 512 to 2,047 | 4,097 to 16,384 | Up to about 6% |
+| Some from 2,048 up | Some above 16,384 | Up to about 8% |
 
-  That gets more common as slow readings reach more of the tallies, and a larger budget has more tallies. Any key's fast reading in the remainder can also lower the bottom of a range, which may leave a slow key `possibly` over and not `certainly`. And one reading over the usual limit anywhere in the remainder is enough for `others` to be possibly over.
-- **Merging adds up the doubt too.** Where one side has no histogram for a key, the key may have missed as many readings as its tally there, within the range that side gives it. If there are more keys than room, those with the highest `counted + max_missed` keep their histograms, with ties in key order. A row's `max_missed` is raised if that sum would be below the number in `others`. With three or more trackers, the order of the merges can change the answers, though all of them are true.
-- **Many merges make `possibly` longer.** On the two million readings of [test/timeouts.stet](test/timeouts.stet), one tracker of 1 MB has 32 keys possibly over. Cut in order into 12 parts and merged one by one, they give 61, and in 100 parts, 112.
-- **A checksum catches accidents, and not forgery.** Forged bytes can give wrong answers, or a count so high that further readings and merges are refused, so only load bytes from servers that you trust.
-- **The hash is fixed,** so that answers repeat. Keys that are chosen to collide can widen a range, but can't make one wrong.
-- **Nothing ages.** Answers cover every reading that the tracker has counted or taken in. For "the last hour", merge trackers of shorter times.
-- **The budget covers the tracker,** including its keys, but not the rows that it returns. Each key takes `max_key_bytes`, however short it is. Part of the budget is allocated at once, so it has to be memory that you really have. A merge takes up to one more budget while it runs, and saving takes just its bytes.
-- **Replacing trackers takes no more memory.** A process's peak grows by no more than the budgets of the trackers that are alive together, and one more during a merge or a load, however many came before. A process gets memory in large steps, so allow 2,097,152 bytes on top, once for the whole process. Memory that your own code used and freed isn't the tracker's.
-- **Adding is quick.** It took about 50 ns with a budget of 1 MB, and 200 ns with 100 MB. Now and then one call looks through all the tracked keys, which averages out to a step or two per reading. If keys or histograms take over 2 KB each, one call may take the memory for the next 64.
-- **Merging takes time by the budget,** however few readings there are. With 100 MB it took about 0.1 s, and saving and loading took less.
+Keys come whole, so a small budget can lose one more. Trackers only merge if they have the same room. So if an older server's bytes fail to load with `TooLargeToLoad`, its `needed_bytes` is your new budget. Give that to each server as you upgrade it, with the same buckets and key length, and leave the others on their old budget.
+
+```stet
+import local/busykeys { Buckets, TooLargeToLoad, Tracker, budget_for }
+
+fn main() {
+  buckets = Buckets.of(List.filled_by(1536, edge => edge))
+
+  // This stands in for an older server, on which 1,000,000 bytes had room for 59 keys.
+  var older = Tracker.new(budget_for(59, buckets), buckets)
+  older.add("acme", 10)
+  bytes = older.save()
+
+  var budget_bytes = 1_000_000
+  loaded = Tracker.load(bytes, budget_bytes) catch TooLargeToLoad(refusal) {
+    budget_bytes = refusal.needed_bytes
+    Tracker.load(bytes, budget_bytes)
+  }
+
+  var service = Tracker.new(budget_bytes, buckets, loaded.max_key_bytes)
+  service.merge(loaded)
+  Console.print("{service.max_keys} keys now take {budget_bytes} bytes")
+}
+```
+```text
+59 keys now take 1057302 bytes
+```
+
+In some earlier releases, `add` could only fail with `KeyTooLong`. A function of yours that lists `fails KeyTooLong` has to list `TooManyReadings` too.
 
 ## What's proved
-For any readings and merges, so long as none of the trackers came from `Tracker.load`:
-- The histograms and the remainder together count every reading exactly once, in total and in each bucket.
-- A key's true percentile lies in its reported range, whatever its missed readings were. That includes keys without a histogram.
-- The top of a key's range is never above the slowest reading of the keys that share its tally, itself included. So a key is only listed as over a limit, even possibly, if one of those has had a reading over it.
-- A key that's too long gets no range. Nor does any other key without readings, while the remainder is empty.
-- If a key with a histogram has a `max_missed` of 0, its range lies within one bucket.
-- A row's key has had at least `counted` readings, and at most `max_missed` more.
-- A key with more than one in `max_keys` of the readings has a histogram, and no `max_missed` is above that share.
-- A key with a histogram is listed as certainly over exactly when its whole range is over its limit, and as possibly over exactly when only part of it is. Its limit is its own, or else the usual one.
-- A key that's listed as certainly over really is over its limit.
-- A key whose true percentile is over its limit is in one of those lists, if it has a histogram. If it has none, `others` is possibly over, and the key has had no more readings than the number given there.
-- `others` is possibly over exactly when the remainder has a reading over the usual limit, or a key without a histogram has a range that reaches past its own limit. Its number is at most one in `max_keys` of the readings, and no more than any row's `counted + max_missed`.
-- The rows of `busiest`, and of both lists of `over`, go from the highest `counted + max_missed` to the lowest, with ties in key order and no key twice.
-- No key's histogram is empty, and a tracker's `percentile`, `busiest` and `over` always end and never panic.
-- A duplicate has the same histograms, room and key length as its original, and all of these rules hold of it too.
-- A merged tracker has the readings of both, each once. A merge is refused exactly when the edges, the room or the key length differ, or the total wouldn't fit an Int, and then nothing changes.
+The three promises hold for any readings and merges, so long as none of the trackers came from `Tracker.load`. The first holds in each bucket too, and the second for keys without a histogram too. On the same terms:
+- **No slow key is passed off as fine.** A key whose true percentile is over its limit is listed. If it has no histogram, `others` is possibly over, with a number that's at least the key's readings.
+- **The lists are exact.** A key with a histogram is certainly over exactly when its whole range is over its limit, and possibly over exactly when only part is. Rows come in the order given above, with no key twice.
+- **Busy keys are tracked.** A key with more than one in `max_keys` of the readings has a histogram. No `max_missed`, and no number in `others`, is above that share. A row's key has had at least `counted` readings, and at most `max_missed` more.
+- **Doubt has a cause.** The top of a key's range is never above the slowest reading of the keys that share its tally. A row that missed nothing has a range within one bucket. `others` is possibly over exactly when the remainder has a reading over the usual limit, or a key without a histogram has a range that reaches past its own limit.
+- **A merge has the readings of both trackers,** and is refused exactly when the table above says. A duplicate has its original's histograms, and keeps all of these rules.
 
 For any bytes, even forged ones:
-- `Tracker.load` always ends and never panics, and the same goes for `percentile`, `busiest` and `over` on what it returns.
-- `add` always ends and never panics, on any tracker, whatever was loaded or merged. It either raises `count` by one, or fails and changes nothing. It fails exactly when the key is too long or `count` is the largest Int, and with `KeyTooLong` exactly when the key is too long.
-- A loaded tracker fits the budget that `load` was given, going by `budget_for`. Its `count` is that of its histograms and its remainder together.
-- Take any bytes that load, and cut them short, add more at the end or change any one byte. Loading them then fails with `BadBytes`.
+- `load`, `add`, `percentile`, `busiest` and `over` always end and never panic.
+- `add` raises `count` by one, or else fails just as the table says and changes nothing.
+- A loaded tracker fits the budget that `load` was given, going by `budget_for`.
+- If bytes that load are cut short, get more at the end or have any one byte changed, they fail with `BadBytes`.
 
 For any budget and buckets:
-- A tracker has room for as many keys as `budget_for` says its budget pays for, and is refused only if that's none. It never has more histograms (spare ones included), longer keys or more tallies than were paid for, and every histogram has the caller's buckets. That `budget_for` covers their real size is only tested.
+- A new tracker has room for as many keys as `budget_for` says that its budget pays for. It never has more histograms, longer keys or more tallies than that room allows.
 - `Buckets.of` and `with_edge` give exactly the edges that were asked for. Growing buckets run from `from` to `to`, and none is more than `percent` wide.
 
-Where the proofs stop:
-- Only `load`, `add`, `percentile`, `busiest` and `over` are proved never to panic. For the other calls, the rules hold whenever they return. Overflow is checked at run time, and panics: it takes a budget or key length far beyond any machine's memory. `Buckets.growing` checks that `0 <= from <= to` and `percent >= 0`, and panics if not.
+### Where the proofs stop
+- Bytes don't hold the readings, so nothing is proved about the truth of a loaded tracker's answers, or those of a tracker that takes one in.
+- Only the five calls above are proved never to panic. For the others, the rules hold whenever they return. Overflow panics, but it takes a budget or key length far beyond any machine's memory. `Buckets.growing` panics unless `0 <= from <= to` and `percent >= 0`.
 - A budget that's more than the machine can give ends the program with an out-of-memory error, and not with a failure that you can catch.
 - The proofs assume that Stet's libraries work as documented, and that memory doesn't run out.
 
 ## What's only tested
-- That a loaded tracker's answers are true, and those of any tracker that takes one in. Bytes don't hold the readings, so the proofs about them stop there. The tests check that saved bytes load, and that the loaded tracker gives the same answers as its original, saves to the same bytes, and carries on alike through more readings and merges. [test/servers.stet](test/servers.stet) checks every key's range after seven servers' two million readings are saved, loaded and merged.
-- That a merge gives exactly the counts and ranges described above, and the same answers whichever tracker takes in the other, and that an empty tracker changes no answer. The first is checked against a plain model. So is which keys keep their histograms.
-- That merging doesn't panic, that a `Mismatch` names the right differences, and that `TooLargeToLoad` comes only when the budget is too small, with the least that would do.
-- That the tracker's real memory is within its budget. The sizes of its parts were measured on a 64-bit native build, and a new toolchain could shift them.
-  - The tests count the bytes that a tracker asks the heap for, as it fills and as its keys are replaced. A duplicate that fills up has to ask for no more than a new tracker does.
-  - [test/memory.sh](test/memory.sh) checks the process's peak for about 200 layouts while their keys are replaced, in programs with tasks and without. Small trackers are measured many at a time, since the allocator's own pages would blur just one.
-  - It does the same for trackers that are loaded and merged. The tests also count what `merge`, `save` and `load` ask the heap for while they run.
-  - [test/replacing.sh](test/replacing.sh) checks the peak while trackers are replaced one at a time, kept for "the last hour" or taken in by a collector, for 60 drawn trials with tasks and without. Only this check gets the 2,097,152 bytes. Give it a number to draw more.
-  - [test/million.stet](test/million.stet) checks it over ten million readings from a million keys.
-- That a tally's slowest is exactly as described above, and that missed readings widen a range no more than `max_missed` readings could, if each was at one end of the span that they're taken to lie in. The proofs would allow a lower bottom, and a top as high as any reading of a key with the same tally.
-- That making one key's reading slower never raises the top of the range of a key with another tally, and that adding other keys' readings doesn't change a key's range while it keeps its histogram.
-- That keys are spread well over the tallies, and that `possibly` stays short. On two million readings with a thousand timeouts, [test/timeouts.stet](test/timeouts.stet) finds 32 of 506 keys in it with a budget of 1 MB, and 65 of 5,079 with 10 MB.
-- That the remainder's span is no wider than its readings.
-- Exactly when a key is promoted, and which key is demoted for it.
-- That the same readings give the same answers, and that a duplicate carries on as its original would.
-- That own limits which equal the usual one change no answer, and that asking leaves the saved bytes as they were.
-- That `busiest` and `over` take memory only for the rows that they return.
-- Which settings lose keys after an upgrade, and how many, and the figures for many merges.
-- The defaults of 64 bytes and 10 percent, and the answers in the examples above.
+- **Saving and loading.** A loaded tracker gives the same answers as its original, saves to the same bytes, and carries on alike. `TooLargeToLoad` comes only when the budget is too small, with the least that would do.
+- **Real memory.** The tests count what each call asks the heap for, and [measure/](measure/README.md) checks a process's peak for about 200 layouts and for trackers that keep being replaced. Sizes were measured on a 64-bit native build, and a new toolchain could shift them.
+- **How narrow the ranges are.** The proofs would allow a lower bottom, and a top as high as any reading of a key with the same tally. Tests compare the exact ranges with a slow model, and check that other keys' readings move them only as NOTES.md allows, and that `possibly` stays short.
+- **Which keys get histograms, and when.** Tests compare this with a slow model too.
+- **The details of a merge.** Its counts and ranges match the model, whichever tracker takes in the other, and an empty tracker changes no answer. It doesn't panic, and a `Mismatch` names the right differences.
+- **That answers repeat.** The same readings give the same answers, a duplicate carries on as its original would, and asking changes no saved byte.
+- **This page's examples and defaults,** and its figures for room, merges and upgrading. Its times and the 66 KB were only measured.

@@ -74,7 +74,17 @@ test "only blocks over 16 KB cost keys since the second prices, and at most a tw
 
 test "README.md's upgrade needs the budget that it gives" {
   expect Prices.first.keys_for(1_000_000, edges: 1536, max_key_bytes: 64) == 59
-  expect budget_for(59, buckets_with(edges: 1536)) == 1_057_302
+  buckets = buckets_with(edges: 1536)
+  bytes = empty_tracker(59, buckets).save()
+  needed_bytes = budget_for(59, buckets)
+  expect needed_bytes == 1_057_302
+  expect Tracker.load(bytes, 1_000_000) fails TooLargeToLoad {
+    budget_bytes: 1_000_000,
+    needed_bytes,
+  }
+
+  var service = Tracker.new(needed_bytes, buckets)
+  expect service.merge(Tracker.load(bytes, needed_bytes)) succeeds
 }
 
 test "a tracker that was saved when its budget held more keys says what it needs now" {
