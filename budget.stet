@@ -76,6 +76,9 @@ fn block_bytes(size: Int) -> Int {
   usual = size + size / 4 + 16
 
   match size {
+    // Most blocks are this small, and they pack well.
+    0..=1024 => usual
+
     // Without tasks, there are only two sizes between 1 KB and 2 KB, which adds up to 730 bytes.
     // This allows 800 until a quarter is more.
     1025..=3200 => size + 800 + 16
@@ -96,7 +99,7 @@ fn block_bytes(size: Int) -> Int {
       max(usual, run + gap)
     }
 
-    // The rest pack well or, past 1 MB, have a mapping to themselves.
+    // Those just under 4 KB pack well too, and past 1 MB a block has a mapping to itself.
     else => usual
   }
 }
